@@ -1,0 +1,70 @@
+// The laws about whole streams. This file is only here for its proofs and for the tests, and the
+// package's users can't import it.
+import ./bits { FrameSize }
+import ./profile { Profile }
+
+// Anything that a caller can do to a profile. A frame may have any size.
+pub type Event = frame(List<u8>) | break_in_stream
+
+pub fn profile_of(size: FrameSize, events: [Event]) -> Profile {
+  claim result.frame_size == size
+  claim result.frame_count == frames_in(size, events).size
+  claim every bit in 0..8 * size {
+    result.bits[bit].sets == frames_in(size, events).count(frame => bit_of(frame, bit) == 1)
+  }
+
+  claim every bit in 0..8 * size { result.bits[bit].flips() == flips_in(size, events, bit) }
+
+  var profile = Profile.new(size)
+  for at, event in events {
+    invariant profile.frame_size == size
+    invariant profile.frame_count == frames_in(size, events[..at]).size
+    invariant profile.previous == latest_in(size, events[..at])
+    invariant every bit in 0..8 * size {
+      profile.bits[bit].sets
+        == frames_in(size, events[..at]).count(frame => bit_of(frame, bit) == 1)
+    }
+
+    invariant every bit in 0..8 * size {
+      profile.bits[bit].flips() == flips_in(size, events[..at], bit)
+    }
+
+    match event {
+      :frame(frame) => profile.add(frame) catch _ {}
+      :break_in_stream => profile.mark_break()
+    }
+  }
+
+  profile
+}
+
+// The laws are written in terms of these definitions, which share nothing with the package's code.
+
+spec fn bit_of(frame: [u8], bit: Int) -> Int {
+  if 0 <= bit < 8 * frame.size { Int((frame[bit / 8] >> (bit % 8)) & 1) } else { 0 }
+}
+
+// The frames that have the right size.
+spec fn frames_in(size: Int, events: [Event]) -> [List<u8>] {
+  last = events.last() else return []
+  earlier = frames_in(size, events[..events.size - 1])
+  if last is :frame(frame) and frame.size == size { earlier + [frame] } else { earlier }
+}
+
+// The last frame of the right size, unless a break has come since.
+spec fn latest_in(size: Int, events: [Event]) -> List<u8>? {
+  :frame(frame) = try events.last() else return none
+  if frame.size == size { frame } else { latest_in(size, events[..events.size - 1]) }
+}
+
+// How often a bit differed from the frame before, with no break between the two.
+spec fn flips_in(size: Int, events: [Event], bit: Int) -> Int {
+  last = events.last() else return 0
+  earlier = events[..events.size - 1]
+  has_flipped = last is :frame(frame)
+    and frame.size == size
+    and latest_in(size, earlier) is some(before)
+    and bit_of(before, bit) != bit_of(frame, bit)
+
+  flips_in(size, earlier, bit) + Int(has_flipped)
+}

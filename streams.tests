@@ -1,0 +1,37 @@
+// Streams for the tests, and a plain model of them that keeps every frame.
+import ./profile { Profile }
+
+// The frames between one break and the next.
+pub type Run = List<List<u8>>
+
+pub fn profile_runs(size: Int, runs: [Run]) -> Profile {
+  var profile = Profile.new(size)
+  for run in runs {
+    for frame in run { profile.add(frame) }
+    profile.mark_break()
+  }
+
+  profile
+}
+
+// Turns generated arrays into runs of three-byte frames.
+pub fn runs_of(arrays: [List<[u8; 3]>]) -> List<Run> {
+  arrays.map(run => run.map(frame => copy frame[..]))
+}
+
+pub fn bit_of(frame: [u8], bit: Int) -> Int { Int(frame[bit / 8]) / 2.pow(bit % 8) % 2 }
+
+// A bit's value in each frame.
+pub fn history(runs: [Run], bit: Int) -> List<Int> {
+  runs.flat_map(run => run.map(frame => bit_of(frame, bit)))
+}
+
+// How a bit moved in each step: by 1, by -1 or not at all.
+pub fn moves(runs: [Run], bit: Int) -> List<Int> {
+  var found = List<Int>()
+  for run in runs {
+    for at in 1..run.size { found.push(bit_of(run[at], bit) - bit_of(run[at - 1], bit)) }
+  }
+
+  found
+}
