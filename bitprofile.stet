@@ -6,7 +6,9 @@ import ./bits
 import ./profile
 
 pub type FrameSize = bits.FrameSize
+pub type ByteOrder = bits.ByteOrder
 pub type WrongSize = bits.WrongSize
 
 pub type Profile = profile.Profile
 pub type BitCounts = profile.BitCounts
+pub type PairCounts = profile.PairCounts

@@ -1,10 +1,19 @@
 // The tallies of a stream of frames. They take the same memory however long the stream is.
-import ./bits { FrameSize, WrongSize, is_set }
+import ./bits { ByteOrder, FrameSize, WrongSize, is_set }
 
 // A rise is a flip from 0 to 1, and a fall is a flip from 1 to 0.
 pub data BitCounts { sets: Size = 0, rises: Size = 0, falls: Size = 0 }
 
 pub fn BitCounts.flips(self) -> Int { @rises + @falls }
+
+// How often the upper of two neighboring bits flipped in the same step as the lower.
+pub data PairCounts {
+  with_rise: Size = 0,  // The lower bit rose.
+  with_fall: Size = 0,  // The lower bit fell.
+  same_way: Size = 0,   // Both rose, or both fell.
+}
+
+pub fn PairCounts.together(self) -> Int { @with_rise + @with_fall }
 
 pub type Profile {
   pub readonly frame_size: FrameSize,
@@ -14,10 +23,18 @@ pub type Profile {
   pub readonly step_count: Size,
   pub readonly bits: List<BitCounts>,
 
+  // Item i pairs bit i with bit i + 1.
+  pairs: List<PairCounts>,
+
+  // Item i pairs the top bit of byte i + 1 with the bottom bit of byte i. Those are the only bits
+  // that are neighbors in a big-endian number and not in a little-endian one.
+  big_endian_pairs: List<PairCounts>,
+
   // The frame that the next one will be compared with. It's none at the start and after a break.
   pub readonly previous: List<u8>?,
 }
   claim @bits.size == 8 * @frame_size
+  claim @pairs.size == @bits.size - 1 and @big_endian_pairs.size == @frame_size - 1
   claim if @previous is some(frame) { frame.size == @frame_size }
 
 pub fn Profile.new(frame_size: FrameSize) -> Profile {
@@ -26,6 +43,8 @@ pub fn Profile.new(frame_size: FrameSize) -> Profile {
     frame_count: 0,
     step_count: 0,
     bits: List.filled(8 * frame_size, BitCounts {}),
+    pairs: List.filled(8 * frame_size - 1, PairCounts {}),
+    big_endian_pairs: List.filled(frame_size - 1, PairCounts {}),
     previous: none,
   }
 }
@@ -61,7 +80,11 @@ pub fn Profile.add(edit self, frame: [u8]) fails WrongSize {
 
   // With nothing to follow, the frame is compared with itself, so no bit flips.
   count_bits(edit @bits, if @previous is some(before) { before[..] } else { frame }, frame)
-  if @previous is not none { @step_count += 1 }
+  if @previous is some(before) {
+    count_pairs(edit @pairs, edit @big_endian_pairs, before, frame)
+    @step_count += 1
+  }
+
   @frame_count += 1
   @previous = frame
 }
@@ -71,6 +94,18 @@ pub fn Profile.mark_break(edit self) {
   claim identical(self, Profile { ..old self, previous: none })
 
   @previous = none
+}
+
+// How often a bit flipped along with the next more significant one, if there is one in the frame.
+// The byte order only matters for the top bit of a byte.
+pub fn Profile.pair_above(self, bit: Int, order: ByteOrder) -> PairCounts? {
+  require 0 <= bit < @bits.size
+
+  if order is :big_endian and bit % 8 == 7 {
+    @big_endian_pairs.get(bit / 8 - 1)
+  } else {
+    @pairs.get(bit)
+  }
 }
 
 fn count_bits(edit bits: [BitCounts], before: [u8], after: [u8]) {
@@ -87,6 +122,30 @@ fn count_bits(edit bits: [BitCounts], before: [u8], after: [u8]) {
     counts.rises += Int(is_now_set & (not was_set))
     counts.falls += Int(was_set & (not is_now_set))
   }
+}
+
+fn count_pairs(
+  edit pairs: [PairCounts],
+  edit big_endian_pairs: [PairCounts],
+  before: [u8],
+  after: [u8],
+) {
+  require before.size == after.size
+  require pairs.size == 8 * after.size - 1, big_endian_pairs.size == after.size - 1
+
+  for bit, edit pair in pairs { pair.count(before, after, bit, bit + 1) }
+  for byte, edit pair in big_endian_pairs { pair.count(before, after, 8 * byte + 15, 8 * byte) }
+}
+
+fn PairCounts.count(edit self, before: [u8], after: [u8], lower: Int, upper: Int) {
+  require before.size == after.size, 0 <= lower < 8 * after.size, 0 <= upper < 8 * after.size
+
+  is_lower_set = is_set(after, lower)
+  is_upper_set = is_set(after, upper)
+  both_flipped = (is_lower_set != is_set(before, lower)) & (is_upper_set != is_set(before, upper))
+  @with_rise += Int(both_flipped & is_lower_set)
+  @with_fall += Int(both_flipped & (not is_lower_set))
+  @same_way += Int(both_flipped & (is_lower_set == is_upper_set))
 }
 
 spec fn is_counted(before: BitCounts, after: BitCounts, was_set: Bool, is_now_set: Bool) -> Bool {

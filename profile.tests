@@ -36,3 +36,29 @@ test "the counts match a model that keeps every frame" (arrays: List<List<[u8; 3
     expect counts.falls == moves(runs, bit).count(move => move == -1)
   }
 }
+
+test "a carry between bytes shows in the pair for its byte order" {
+  profile = profile_runs(2, [[[0x00, 0xff], [0x01, 0x00]]])
+  expect profile.pair_above(15, :big_endian) == PairCounts { with_fall: 1 }
+  expect profile.pair_above(7, :little_endian) == PairCounts {}
+  expect profile.pair_above(8, each(ByteOrder.all)) == PairCounts { with_fall: 1, same_way: 1 }
+  expect profile.pair_above(7, :big_endian) is none
+  expect profile.pair_above(15, :little_endian) is none
+}
+
+test "the pair counts match the model" (arrays: List<List<[u8; 3]>>, order: ByteOrder) {
+  runs = runs_of(arrays)
+  profile = profile_runs(3, runs)
+  bytes = if order is :little_endian { [0, 1, 2] } else { [2, 1, 0] }
+  rising_bits = bytes.flat_map(byte => List.filled_by(8, bit => 8 * byte + bit))
+  for at in 1..24 {
+    lower = moves(runs, rising_bits[at - 1])
+    upper = moves(runs, rising_bits[at])
+    both = List.filled_by(lower.size, step => (lower[step], upper[step]))
+    expect profile.pair_above(rising_bits[at - 1], order) == PairCounts {
+      with_rise: both.count(((low, up)) => low == 1 and up != 0),
+      with_fall: both.count(((low, up)) => low == -1 and up != 0),
+      same_way: both.count(((low, up)) => low != 0 and up == low),
+    }
+  }
+}
