@@ -3,6 +3,7 @@
 pub module
 
 import ./bits
+import ./mirrors
 import ./profile
 
 pub type FrameSize = bits.FrameSize
@@ -12,3 +13,4 @@ pub type WrongSize = bits.WrongSize
 pub type Profile = profile.Profile
 pub type BitCounts = profile.BitCounts
 pub type PairCounts = profile.PairCounts
+pub type Mirror = mirrors.Mirror

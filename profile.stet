@@ -1,5 +1,6 @@
 // The tallies of a stream of frames. They take the same memory however long the stream is.
 import ./bits { ByteOrder, FrameSize, WrongSize, is_set }
+import ./mirrors { Groups, Mirror }
 
 // A rise is a flip from 0 to 1, and a fall is a flip from 1 to 0.
 pub data BitCounts { sets: Size = 0, rises: Size = 0, falls: Size = 0 }
@@ -30,11 +31,15 @@ pub type Profile {
   // that are neighbors in a big-endian number and not in a little-endian one.
   big_endian_pairs: List<PairCounts>,
 
+  // It's none until the first frame.
+  groups: Groups?,
+
   // The frame that the next one will be compared with. It's none at the start and after a break.
   pub readonly previous: List<u8>?,
 }
   claim @bits.size == 8 * @frame_size
   claim @pairs.size == @bits.size - 1 and @big_endian_pairs.size == @frame_size - 1
+  claim if @groups is some(groups) { groups.first_frame.size == @frame_size }
   claim if @previous is some(frame) { frame.size == @frame_size }
 
 pub fn Profile.new(frame_size: FrameSize) -> Profile {
@@ -45,6 +50,7 @@ pub fn Profile.new(frame_size: FrameSize) -> Profile {
     bits: List.filled(8 * frame_size, BitCounts {}),
     pairs: List.filled(8 * frame_size - 1, PairCounts {}),
     big_endian_pairs: List.filled(frame_size - 1, PairCounts {}),
+    groups: none,
     previous: none,
   }
 }
@@ -76,6 +82,11 @@ pub fn Profile.add(edit self, frame: [u8]) fails WrongSize {
     }
   }
 
+  claim if succeeds { @mirrors_hold_in(frame) }
+  claim every earlier: List<u8> {
+    if (old self).mirrors_hold_in(earlier) { @mirrors_hold_in(earlier) }
+  }
+
   if frame.size != @frame_size { fail WrongSize { expected: @frame_size, found: frame.size } }
 
   // With nothing to follow, the frame is compared with itself, so no bit flips.
@@ -85,6 +96,7 @@ pub fn Profile.add(edit self, frame: [u8]) fails WrongSize {
     @step_count += 1
   }
 
+  if edit @groups is some(groups) { groups.add(frame) } else { @groups = Groups.new(frame) }
   @frame_count += 1
   @previous = frame
 }
@@ -106,6 +118,26 @@ pub fn Profile.pair_above(self, bit: Int, order: ByteOrder) -> PairCounts? {
   } else {
     @pairs.get(bit)
   }
+}
+
+// A bit that only changed across a break has no flips, so this goes by its set count.
+pub fn Profile.is_constant(self, bit: Int) -> Bool {
+  require 0 <= bit < @bits.size
+
+  @bits[bit].sets == 0 or @bits[bit].sets == @frame_count
+}
+
+// Each changing bit that has always copied or inverted an earlier one, with the earliest of those.
+pub fn Profile.mirrors(self) -> List<Mirror> {
+  claim every mirror in result { @groups is some(groups) and groups.has(mirror) }
+
+  groups = @groups else return []
+  var found = List<Mirror>()
+  for bit in 0..@bits.size {
+    if not @is_constant(bit) and groups.mirror_at(bit) is some(mirror) { found.push(mirror) }
+  }
+
+  found
 }
 
 fn count_bits(edit bits: [BitCounts], before: [u8], after: [u8]) {
@@ -146,6 +178,10 @@ fn PairCounts.count(edit self, before: [u8], after: [u8], lower: Int, upper: Int
   @with_rise += Int(both_flipped & is_lower_set)
   @with_fall += Int(both_flipped & (not is_lower_set))
   @same_way += Int(both_flipped & (is_lower_set == is_upper_set))
+}
+
+internal spec fn Profile.mirrors_hold_in(self, frame: [u8]) -> Bool {
+  @groups is some(groups) and groups.agree_in(frame)
 }
 
 spec fn is_counted(before: BitCounts, after: BitCounts, was_set: Bool, is_now_set: Bool) -> Bool {

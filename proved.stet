@@ -1,6 +1,7 @@
 // The laws about whole streams. This file is only here for its proofs and for the tests, and the
 // package's users can't import it.
 import ./bits { FrameSize }
+import ./mirrors { Mirror }
 import ./profile { Profile }
 
 // Anything that a caller can do to a profile. A frame may have any size.
@@ -36,6 +37,28 @@ pub fn profile_of(size: FrameSize, events: [Event]) -> Profile {
   }
 
   profile
+}
+
+// A bit is marked as a copy or an inverse only if it was one in every frame.
+pub fn mirrors_of(size: FrameSize, events: [Event]) -> List<Mirror> {
+  claim every mirror in result {
+    every frame in frames_in(size, events) {
+      (bit_of(frame, mirror.bit) != bit_of(frame, mirror.source)) == mirror.is_inverse
+    }
+  }
+
+  var profile = Profile.new(size)
+  for at, event in events {
+    invariant profile.frame_size == size
+    invariant every frame in frames_in(size, events[..at]) { profile.mirrors_hold_in(frame) }
+
+    match event {
+      :frame(frame) => profile.add(frame) catch _ {}
+      :break_in_stream => profile.mark_break()
+    }
+  }
+
+  profile.mirrors()
 }
 
 // The laws are written in terms of these definitions, which share nothing with the package's code.

@@ -1,0 +1,89 @@
+// Finds the bits that copy or invert one another, anywhere in the frame, without comparing every
+// pair.
+//
+// Two bits mirror each other exactly when they differ from the first frame at the same times. So
+// all the bits start in one group, and a group splits whenever only some of its bits differ.
+import ./bits { is_set }
+
+// A bit that has equaled an earlier bit of the frame every time, or has been its opposite.
+pub data Mirror { bit: Size, source: Size, is_inverse: Bool }
+
+pub type Groups {
+  pub readonly first_frame: List<u8>,
+
+  // For each bit, the lowest bit of its group.
+  pub readonly leaders: List<Size>,
+}
+  claim @leaders.size == 8 * @first_frame.size
+  claim every bit, leader in @leaders { leader <= bit and @leaders[leader] == leader }
+
+pub fn Groups.new(first_frame: [u8]) -> Groups {
+  require first_frame.size <= 1 << 45
+
+  claim result.agree_in(first_frame)
+
+  Groups { first_frame, leaders: List.filled(8 * first_frame.size, Size(0)) }
+}
+
+// Splits each group whose bits disagree in this frame.
+pub fn Groups.add(edit self, frame: [u8]) {
+  require frame.size == @first_frame.size
+
+  claim @first_frame == old @first_frame
+  claim @agree_in(frame)
+
+  // Groups never merge, so they still agree in every earlier frame.
+  claim every earlier: List<u8> {
+    if (old self).agree_in(earlier) { @agree_in(earlier) }
+  }
+
+  // The bits that leave a group in this frame stay together, behind the first of them.
+  var new_leaders = Map<Size, Size>()
+  for bit in 0..@leaders.size {
+    invariant @first_frame == old @first_frame and @leaders.size == old @leaders.size
+    invariant every later in bit..@leaders.size { @leaders[later] == old @leaders[later] }
+    invariant every done in 0..bit {
+      @leaders[done] <= done
+        and @leaders[@leaders[done]] == @leaders[done]
+        and old @leaders[@leaders[done]] == old @leaders[done]
+        and differs(@first_frame, frame, done) == differs(@first_frame, frame, @leaders[done])
+    }
+
+    invariant every left, leader in new_leaders {
+      left < leader < bit
+        and @leaders[leader] == leader
+        and old @leaders[leader] == left
+        and differs(@first_frame, frame, leader) != differs(@first_frame, frame, left)
+    }
+
+    leader = @leaders[bit]
+    if differs(@first_frame, frame, bit) != differs(@first_frame, frame, leader) {
+      @leaders[bit] = new_leaders.get_or_insert(leader, bit)
+    }
+  }
+}
+
+// Returns none if no earlier bit mirrors this one.
+pub fn Groups.mirror_at(self, bit: Size) -> Mirror? {
+  require bit < @leaders.size
+
+  source = @leaders[bit]
+  if source == bit { return none }
+  Mirror { bit, source, is_inverse: is_set(@first_frame, bit) != is_set(@first_frame, source) }
+}
+
+pub spec fn Groups.agree_in(self, frame: [u8]) -> Bool {
+  frame.size == @first_frame.size and every bit, leader in @leaders {
+    differs(@first_frame, frame, bit) == differs(@first_frame, frame, leader)
+  }
+}
+
+pub spec fn Groups.has(self, mirror: Mirror) -> Bool {
+  mirror.bit < @leaders.size and @mirror_at(mirror.bit) == mirror
+}
+
+fn differs(first_frame: [u8], frame: [u8], bit: Int) -> Bool {
+  require first_frame.size == frame.size, 0 <= bit < 8 * frame.size
+
+  is_set(first_frame, bit) != is_set(frame, bit)
+}
