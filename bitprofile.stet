@@ -3,8 +3,12 @@
 pub module
 
 import ./bits
+import ./field
+import ./layout
 import ./mirrors
 import ./profile
+
+pub type Width = field.Width
 
 pub type FrameSize = bits.FrameSize
 pub type ByteOrder = bits.ByteOrder
@@ -14,3 +18,8 @@ pub type Profile = profile.Profile
 pub type BitCounts = profile.BitCounts
 pub type PairCounts = profile.PairCounts
 pub type Mirror = mirrors.Mirror
+
+pub type Layout = layout.Layout
+pub type NoFrames = layout.NoFrames
+pub type Field = field.Field
+pub type Kind = field.Kind

@@ -1,6 +1,7 @@
 // The laws about whole streams. This file is only here for its proofs and for the tests, and the
 // package's users can't import it.
 import ./bits { FrameSize }
+import ./layout { Layout }
 import ./mirrors { Mirror }
 import ./profile { Profile }
 
@@ -37,6 +38,25 @@ pub fn profile_of(size: FrameSize, events: [Event]) -> Profile {
   }
 
   profile
+}
+
+// A bit is in a constant field exactly if it has the same value in every frame.
+pub fn layout_of(size: FrameSize, events: [Event]) -> Layout {
+  spec frames = frames_in(size, events)
+
+  claim fails == frames.is_empty()
+  claim if succeeds {
+    every field in result.fields {
+      every bit in 0..8 * size {
+        if field.covers(bit) {
+          (field.kind is :constant(_))
+            == every frame in frames { bit_of(frame, bit) == bit_of(frames[0], bit) }
+        }
+      }
+    }
+  }
+
+  Layout.propose(profile_of(size, events))
 }
 
 // A bit is marked as a copy or an inverse only if it was one in every frame.

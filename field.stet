@@ -1,0 +1,39 @@
+// One field of a proposed layout.
+import ./bits { ByteOrder, bit_above, is_set, rank }
+
+// A field's value has to fit in a 64-bit number.
+pub const max_width = 64
+
+pub type Width = Int where 1 <= it <= max_width
+
+// A constant holds its value. It stays within one byte, since nothing shows which constant bytes
+// belong together.
+pub type Kind = constant(u8) | flag
+
+pub data Field {
+  low_bit: Size,  // The field's least significant bit.
+  width: Width,
+  byte_order: ByteOrder?,  // It's none for a field that lies within one byte.
+  kind: Kind,
+}
+
+// The field's bits, least significant first.
+pub fn Field.bits(self) -> List<Int> { List.filled_by(@width, place => @bit(place)) }
+
+// The field's value in a frame. The frame has to be long enough to hold the field.
+pub fn Field.read(self, frame: [u8]) -> i128 {
+  var value: i128 = 0
+  for place in reverse 0..@width { value = 2 * value + Int(is_set(frame, @bit(place))) }
+  value
+}
+
+internal fn Field.bit(self, place: Int) -> Int {
+  bit_above(@low_bit, place, @byte_order else :little_endian)
+}
+
+pub spec fn Field.covers(self, bit: Int) -> Bool {
+  match @byte_order {
+    :big_endian => 0 <= bit % 8 - @low_bit % 8 + 8 * (@low_bit / 8 - bit / 8) < @width
+    else => 0 <= bit - @low_bit < @width
+  }
+}

@@ -1,0 +1,36 @@
+import ./streams { history, profile_runs, runs_of }
+
+fn within_byte(low_bit: Int, width: Int, kind: Kind) -> Field {
+  Field { low_bit, width, byte_order: none, kind }
+}
+
+expect Layout.propose(Profile.new(1)) fails NoFrames {}
+
+test "a single frame is all constants, a byte at a time" {
+  expect Layout.propose(profile_runs(2, [[[0xaa, 0x55]]])).fields
+    == [within_byte(0, 8, :constant(0xaa)), within_byte(8, 8, :constant(0x55))]
+}
+
+test "a bit that only changes across a break is a flag, and not a constant" {
+  expect Layout.propose(profile_runs(1, [[[0x21], [0x21]], [[0x25], [0x25]]])).fields
+    == [within_byte(0, 2, :constant(1)), within_byte(2, 1, :flag), within_byte(3, 5, :constant(4))]
+}
+
+fn expect_sound_layout(runs: [List<List<u8>>]) {
+  frames = runs.flat_map(run => run)
+  [first, ..] = frames else return
+  fields = Layout.propose(profile_runs(first.size, runs)).fields
+  expect fields.flat_map(field => field.bits()).sorted() == List.filled_by(8 * first.size, i => i)
+  expect fields.map(field => field.bits().sorted()[0]).is_sorted()
+  for field in fields {
+    for bit in field.bits() {
+      expect (Set.of(history(runs, bit)).size == 1) == (field.kind is :constant(_))
+    }
+
+    if field.kind is :constant(value) { expect frames.all(frame => field.read(frame) == value) }
+  }
+}
+
+test "fields cover the frame once, and constants never changed" (arrays: List<List<[u8; 3]>>) {
+  expect_sound_layout(runs_of(arrays))
+}
