@@ -23,3 +23,4 @@ pub type Layout = layout.Layout
 pub type NoFrames = layout.NoFrames
 pub type Field = field.Field
 pub type Kind = field.Kind
+pub type Sign = field.Sign

@@ -6,9 +6,22 @@ pub const max_width = 64
 
 pub type Width = Int where 1 <= it <= max_width
 
-// A constant holds its value. It stays within one byte, since nothing shows which constant bytes
-// belong together.
-pub type Kind = constant(u8) | flag
+pub type Kind =
+  // Bits that never changed, with their value. They stay within one byte, since nothing shows which
+  // constant bytes belong together.
+  | constant(u8)
+
+  // A bit that changes, and doesn't seem to be part of a number.
+  | flag
+
+  // A number that tends to stay near its last value.
+  | measured(Sign)
+
+  // Bits within one byte that flip like tossed coins, as those of a checksum do.
+  | noise
+
+// A signed number is in two's complement.
+pub type Sign = unsigned | signed
 
 pub data Field {
   low_bit: Size,  // The field's least significant bit.
@@ -24,7 +37,12 @@ pub fn Field.bits(self) -> List<Int> { List.filled_by(@width, place => @bit(plac
 pub fn Field.read(self, frame: [u8]) -> i128 {
   var value: i128 = 0
   for place in reverse 0..@width { value = 2 * value + Int(is_set(frame, @bit(place))) }
-  value
+  if @kind is :measured(:signed) { signed(value, @width) } else { value }
+}
+
+// Reads a number of the given width as two's complement.
+pub fn signed(value: i128, width: Width) -> i128 {
+  if value >= i128(1) << (width - 1) { value - (i128(1) << width) } else { value }
 }
 
 internal fn Field.bit(self, place: Int) -> Int {

@@ -1,6 +1,7 @@
 // Divides a frame into fields.
-import ./bits { ByteOrder, FrameSize, rank }
-import ./field { Field, Kind, Width }
+import ./bits { FrameSize }
+import ./classify { field_from, is_honest }
+import ./field { Field }
 import ./mirrors { Mirror }
 import ./profile { Profile }
 
@@ -37,41 +38,10 @@ pub fn Layout.propose(profile: Profile) -> Layout fails NoFrames {
     invariant every bit: Size { fields.count(field => field.covers(bit)) == Int(bit < at) }
     invariant every field in fields { is_honest(field, profile) }
 
-    field = field_from(profile, at)
+    field = field_from(profile, at, :little_endian, profile.bits.size - at)
     fields.push(field)
     at += field.width
   }
 
   Layout { frame_size: profile.frame_size, fields, mirrors: profile.mirrors() }
-}
-
-fn field_from(profile: Profile, low_bit: Size) -> Field {
-  require low_bit < profile.bits.size
-
-  if profile.is_constant(low_bit) { return constant_from(profile, low_bit) }
-  Field { low_bit, width: 1, byte_order: none, kind: :flag }
-}
-
-fn constant_from(profile: Profile, low_bit: Size) -> Field {
-  require low_bit < profile.bits.size, profile.is_constant(low_bit)
-
-  claim result.low_bit == low_bit and result.byte_order is none and low_bit % 8 + result.width <= 8
-  claim is_honest(result, profile)
-
-  var width = 0, value: u8 = 0
-  while low_bit % 8 + width < 8 and profile.is_constant(low_bit + width) {
-    invariant every bit in low_bit..low_bit + width { profile.is_constant(bit) }
-
-    if profile.bits[low_bit + width].sets > 0 { value |= 1 << width }
-    width += 1
-  }
-
-  Field { low_bit, width, byte_order: none, kind: :constant(value) }
-}
-
-// Whether a constant field has only constant bits, and any other field has none.
-pub spec fn is_honest(field: Field, profile: Profile) -> Bool {
-  every bit in 0..profile.bits.size {
-    if field.covers(bit) { profile.is_constant(bit) == (field.kind is :constant(_)) }
-  }
 }

@@ -1,8 +1,5 @@
+import ./signals { within_byte }
 import ./streams { history, profile_runs, runs_of }
-
-fn within_byte(low_bit: Int, width: Int, kind: Kind) -> Field {
-  Field { low_bit, width, byte_order: none, kind }
-}
 
 expect Layout.propose(Profile.new(1)) fails NoFrames {}
 

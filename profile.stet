@@ -42,6 +42,17 @@ pub type Profile {
   claim if @groups is some(groups) { groups.first_frame.size == @frame_size }
   claim if @previous is some(frame) { frame.size == @frame_size }
 
+  // A bit that has flipped has been seen both set and clear.
+  claim every counts in @bits {
+    counts.sets <= @frame_count and if counts.flips() > 0 { 0 < counts.sets < @frame_count }
+  }
+
+  claim if @previous is some(frame) {
+    every bit, counts in @bits {
+      if is_set(frame, bit) { counts.sets > 0 } else { counts.sets < @frame_count }
+    }
+  }
+
 pub fn Profile.new(frame_size: FrameSize) -> Profile {
   Profile {
     frame_size,

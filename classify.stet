@@ -1,0 +1,95 @@
+// Decides how far the field that starts at a bit reaches, and what kind it is.
+import ./bits { ByteOrder, bit_above }
+import ./field { Field, Kind, max_width }
+import ./links { Bond, Link, link_above }
+import ./profile { Profile }
+
+// A link inside a field, and why its bits were joined.
+data Joint { link: Link, bond: Bond }
+
+// The field's bits follow one another in the given order, and there are at most `room` of them.
+pub fn field_from(profile: Profile, low_bit: Size, order: ByteOrder, room: Int) -> Field {
+  require low_bit < profile.bits.size, low_bit % 8 + room >= 8
+
+  claim result.low_bit == low_bit and result.width <= room and is_honest(result, profile)
+  claim if result.byte_order is some(own) { own == order } else { low_bit % 8 + result.width <= 8 }
+
+  if profile.is_constant(low_bit) { return constant_from(profile, low_bit) }
+  joints = joints_from(profile, low_bit, order, min(room, max_width))
+  kind = number_kind(joints) else return Field { low_bit, width: 1, byte_order: none, kind: :flag }
+  width = joints.size + 1
+  Field { low_bit, width, byte_order: if low_bit % 8 + width > 8 { order } else { none }, kind }
+}
+
+fn constant_from(profile: Profile, low_bit: Size) -> Field {
+  require low_bit < profile.bits.size, profile.is_constant(low_bit)
+
+  claim result.low_bit == low_bit and result.byte_order is none and low_bit % 8 + result.width <= 8
+  claim is_honest(result, profile)
+
+  var width = 0, value: u8 = 0
+  while low_bit % 8 + width < 8 and profile.is_constant(low_bit + width) {
+    invariant every bit in low_bit..low_bit + width { profile.is_constant(bit) }
+
+    if profile.bits[low_bit + width].sets > 0 { value |= 1 << width }
+    width += 1
+  }
+
+  Field { low_bit, width, byte_order: none, kind: :constant(value) }
+}
+
+// Climbs from a bit for as long as the next one seems to belong to the same number.
+fn joints_from(profile: Profile, low_bit: Size, order: ByteOrder, room: Int) -> List<Joint> {
+  require low_bit < profile.bits.size, room >= 1
+
+  claim result.size < room
+  claim every place in 1..=result.size { is_changing(profile, bit_above(low_bit, place, order)) }
+
+  var joints = List<Joint>()
+  while joints.size + 1 < room {
+    invariant joints.size < room
+    invariant every place in 1..=joints.size {
+      is_changing(profile, bit_above(low_bit, place, order))
+    }
+
+    bit = bit_above(low_bit, joints.size, order)
+    link = link_above(profile, bit, order) else break
+    bond = link.bond() else break
+    belongs = match bond {
+      // A number's lowest bit has no twin, so these are two flags that mirror each other.
+      :twin => not joints.is_empty()
+      :carry => true
+
+      // A checksum looks just like noise, so noise stops at the end of its byte.
+      :loose => bit % 8 != 7
+    }
+
+    if not belongs { break }
+    joints.push(Joint { link, bond })
+  }
+
+  joints
+}
+
+// Returns none if the joined bits are better taken as separate flags.
+fn number_kind(joints: [Joint]) -> Kind? {
+  bottom = try joints.first()
+  measured =
+    Kind.measured(if joints[joints.size - 1].link.is_sign_change() { :signed } else { :unsigned })
+  if joints.any(joint => joint.bond is :carry) { return measured }
+
+  // Status flags often change together, and without a carry nothing says that they're a number.
+  if not bottom.link.is_busy() { return none }
+  if joints.any(joint => joint.bond is :twin) { measured } else { :noise }
+}
+
+// Whether a constant field has only constant bits, and any other field has none.
+pub spec fn is_honest(field: Field, profile: Profile) -> Bool {
+  every bit in 0..profile.bits.size {
+    if field.covers(bit) { profile.is_constant(bit) == (field.kind is :constant(_)) }
+  }
+}
+
+spec fn is_changing(profile: Profile, bit: Int) -> Bool {
+  0 <= bit < profile.bits.size and not profile.is_constant(bit)
+}

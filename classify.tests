@@ -1,0 +1,65 @@
+import ./signals { Signal, dice, fixed, layout_of, little, pack, signal, switch, wave, within_byte }
+
+fn fields_of(signals: [Signal]) -> List<Field> { layout_of(pack(:little_endian, signals)).fields }
+
+test "packed measured values are told apart, with their noisy bits" {
+  seed = each(0..5)
+  noise = each(0.0, 1.0, 3.0)
+  first = wave(12, 2000.0, 1500.0, noise, seed)
+  second = wave(12, 2000.0, 300.0, noise, seed + 100)
+  expect fields_of([first, second])
+    == [little(0, 12, :measured(:unsigned)), little(12, 12, :measured(:unsigned))]
+}
+
+// The tallies of these four bits are the same as those of a four-bit checksum.
+test "noise that fills a value's share of a byte is a field of its own" {
+  expect fields_of([fixed(4, 0), wave(12, 2000.0, 300.0, 10.0, 100)]) == [
+    within_byte(0, 4, :constant(0)),
+    within_byte(4, 4, :noise),
+    within_byte(8, 8, :measured(:unsigned)),
+  ]
+}
+
+test "the top bits that a value never reached are constant" {
+  expect fields_of([wave(16, 500.0, 200.0, 2.0, 1)])
+    == [little(0, 10, :measured(:unsigned)), within_byte(10, 6, :constant(0))]
+}
+
+test "a value that crosses zero is signed, and keeps its sign bits" {
+  value = wave(32, 0.0, each(0.0, 50.0, 3000.0), 3.0, 1)
+  frames = pack(:little_endian, [value])
+  fields = layout_of(frames).fields
+  expect fields == [little(0, 32, :measured(:signed))]
+  expect frames.map(frame => Int(fields[0].read(frame))) == value.values
+}
+
+test "a value that's only updated now and then keeps its noisy bits" {
+  value = wave(8, 128.0, 50.0, 4.0, 1)
+  expect fields_of([signal(8, at => value.values[at / 10 * 10])])
+    == [within_byte(0, 8, :measured(:unsigned))]
+}
+
+test "flags stay apart, even in falling order of activity" {
+  flags = List.filled_by(8, bit => switch(0.25 / 2.0.powi(bit) + 0.003, bit))
+  expect fields_of(flags) == List.filled_by(8, bit => within_byte(bit, 1, :flag))
+}
+
+test "a flag and its inverse are two flags" {
+  flag = switch(each(0.01, 0.5, 1.0), 1)
+  expect fields_of([flag, signal(1, at => 1 - flag.values[at]), fixed(6, 0)])
+    == [within_byte(0, 1, :flag), within_byte(1, 1, :flag), within_byte(2, 6, :constant(0))]
+}
+
+test "a checksum isn't taken for part of the value beside it" {
+  expect fields_of([dice(8, 1), wave(8, 128.0, 50.0, 4.0, 2), dice(8, 3)]) == [
+    within_byte(0, 8, :noise),
+    within_byte(8, 8, :measured(:unsigned)),
+    within_byte(16, 8, :noise),
+  ]
+}
+
+test "no field is wider than 64 bits" {
+  value = wave(64, 0.0, 50.0, 3.0, 1)
+  fields = fields_of([value, signal(8, at => value.values[at] >> 63)])
+  expect fields[0] == little(0, 64, :measured(:signed)) and fields.size == 9
+}

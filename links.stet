@@ -1,0 +1,94 @@
+// Judges from the tallies whether two neighboring bits belong to the same number.
+import ./bits { ByteOrder, bit_above }
+import ./profile { BitCounts, PairCounts, Profile }
+
+// The least evidence that counts, as a log-likelihood ratio. Unrelated bits reach it about once in
+// 600 times.
+const min_evidence = 5.0
+
+// A bit whose share of flips is between these is about as restless as a tossed coin.
+const busy_share = 0.3
+const max_noisy_share = 0.8
+
+// The tallies of a bit and the next more significant one. Both have flipped.
+pub data Link { steps: Size, lower: BitCounts, upper: BitCounts, pair: PairCounts }
+
+pub type Bond =
+  | twin   // Neither flips without the other, as in a number's sign bits.
+  | carry  // The upper bit seldom flips without the lower, as in a number that moves gradually.
+  | loose  // They flip together about half the time, as in the noise at the bottom of a number.
+
+// Returns none at the edge of the frame, or if either bit has never flipped.
+pub fn link_above(profile: Profile, bit: Int, order: ByteOrder) -> Link? {
+  require 0 <= bit < profile.bits.size
+
+  claim if result is not none { not profile.is_constant(bit_above(bit, 1, order)) }
+
+  pair = try profile.pair_above(bit, order)
+  lower = profile.bits[bit]
+  upper = profile.bits[bit_above(bit, 1, order)]
+  if lower.flips() == 0 or upper.flips() == 0 { return none }
+  Link { steps: profile.step_count, lower, upper, pair }
+}
+
+// Returns none if the two bits seem unrelated.
+pub fn Link.bond(self) -> Bond? {
+  if @lower.flips() == @pair.together() and @upper_alone() == 0 { return :twin }
+  if @is_carry() { return :carry }
+  if @is_loose() { :loose } else { none }
+}
+
+pub fn Link.is_busy(self) -> Bool { share(@lower.flips(), @steps) >= busy_share }
+
+// At the top of a number, a carry sends the two bits opposite ways, as from 01 to 10. Only a
+// change of sign, from 11 to 00, sends them the same way. A number that wraps around does both.
+pub fn Link.is_sign_change(self) -> Bool { share(@pair.same_way, @pair.together()) > 0.9 }
+
+fn Link.upper_alone(self) -> Int { @upper.flips() - @pair.together() }
+
+fn Link.lower_stays(self) -> Int { @steps - @lower.flips() }
+
+fn Link.is_carry(self) -> Bool {
+  // A number that moves by about the upper bit's worth flips it nearly every time. Then it's the
+  // steps in which the upper bit stays that need a carry.
+  unexplained = if 2 * @upper.flips() <= @steps {
+    share(@upper_alone(), @upper.flips())
+  } else {
+    share(@lower_stays() - @upper_alone(), @steps - @upper.flips())
+  }
+
+  // A lower bit that nearly always flips would leave little unexplained just by chance.
+  by_chance = min(share(@lower_stays(), @steps), 0.5)
+  unexplained <= by_chance * 2.0 / 3.0 and @flip_evidence() >= min_evidence
+}
+
+fn Link.is_loose(self) -> Bool {
+  if share(@pair.together(), @lower.flips()) < busy_share { return false }
+
+  // A bit that hardly ever stays isn't noise. It's more likely the bottom of a counter.
+  if @is_busy() { return share(@upper.flips(), @steps) <= max_noisy_share }
+
+  // The low bits of a value that's only sometimes updated aren't busy, but they do flip together.
+  share(@pair.together(), @upper.flips()) >= busy_share and @flip_evidence() >= min_evidence
+}
+
+// The evidence that the upper bit's flips depend on whether the lower bit flips.
+fn Link.flip_evidence(self) -> F64 {
+  evidence_of_difference(@pair.together(), @lower.flips(), @upper_alone(), @lower_stays())
+}
+
+// How much better two chances explain two sets of tries than one chance does.
+fn evidence_of_difference(hits: Int, tries: Int, other_hits: Int, other_tries: Int) -> F64 {
+  log_likelihood(hits, tries)
+    + log_likelihood(other_hits, other_tries)
+    - log_likelihood(hits + other_hits, tries + other_tries)
+}
+
+fn log_likelihood(hits: Int, tries: Int) -> F64 {
+  if hits == 0 or hits == tries { return 0.0 }
+  F64(hits) * share(hits, tries).ln() + F64(tries - hits) * share(tries - hits, tries).ln()
+}
+
+fn share(part: Int, whole: Int) -> F64 {
+  if whole == 0 { 0.0 } else { F64(part) / F64(whole) }
+}

@@ -1,0 +1,73 @@
+// Made-up instruments, whose true layouts are known.
+import random
+import ./bits { ByteOrder }
+import ./field { Field, Kind }
+import ./layout { Layout }
+import ./streams { profile_runs }
+
+const frame_count = 2000
+
+// What one field of an instrument holds in each frame.
+pub data Signal { width: Int, values: List<Int> }
+
+pub fn signal(width: Int, value_at: fn(Int) -> Int) -> Signal {
+  Signal { width, values: List.filled_by(frame_count, at => value_at(at)) }
+}
+
+pub fn fixed(width: Int, value: Int) -> Signal { signal(width, _ => value) }
+
+// A slow wave, with normal noise on top.
+pub fn wave(width: Int, middle: F64, swing: F64, noise: F64, seed: Int) -> Signal {
+  var rng = random.new(seed)
+  period = 40.0 + 40.0 * rng.float()
+  signal(width, at => {
+    level = middle + swing * (F64(at) / period).sin() + noise * rng.normal()
+    level.round().to_int() else panic("a wave is finite")
+  })
+}
+
+pub fn switch(flip_chance: F64, seed: Int) -> Signal {
+  var rng = random.new(seed), is_on = false
+  signal(1, _ => {
+    if rng.chance(flip_chance) { is_on = not is_on }
+    Int(is_on)
+  })
+}
+
+pub fn dice(width: Int, seed: Int) -> Signal {
+  var rng = random.new(seed)
+  signal(width, _ => rng.below(1 << width))
+}
+
+// Packs signals one after another. Little-endian fills each byte from its least significant bit,
+// and big-endian from its most.
+pub fn pack(order: ByteOrder, signals: [Signal]) -> List<List<u8>> {
+  List.filled_by(frame_count, at => {
+    var frame = List.filled(signals.sum(each => each.width) / 8, u8(0)), position = 0
+    for one in signals {
+      for place in 0..one.width {
+        (from, to) = match order {
+          :little_endian => (place, position % 8)
+          :big_endian => (one.width - 1 - place, 7 - position % 8)
+        }
+
+        frame[position / 8] |= u8((one.values[at] >> from) & 1) << to
+        position += 1
+      }
+    }
+
+    frame
+  })
+}
+
+pub fn layout_of(frames: [List<u8>]) -> Layout {
+  Layout.propose(profile_runs(frames[0].size, [copy frames]))
+}
+
+pub fn within_byte(low_bit: Int, width: Int, kind: Kind) -> Field {
+  Field { low_bit, width, byte_order: none, kind }
+}
+
+pub fn little(low_bit: Int, width: Int, kind: Kind) -> Field {
+  Field { low_bit, width, byte_order: :little_endian, kind }
+}
