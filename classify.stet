@@ -8,14 +8,22 @@ import ./profile { Profile }
 data Joint { link: Link, bond: Bond }
 
 // The field's bits follow one another in the given order, and there are at most `room` of them.
-pub fn field_from(profile: Profile, low_bit: Size, order: ByteOrder, room: Int) -> Field {
+// `below` is the kind of the field that ends just under it.
+pub fn field_from(
+  profile: Profile,
+  low_bit: Size,
+  order: ByteOrder,
+  room: Int,
+  below: Kind?,
+) -> Field {
   require low_bit < profile.bits.size, low_bit % 8 + room >= 8
 
   claim result.low_bit == low_bit and result.width <= room and is_honest(result, profile)
   claim if result.byte_order is some(own) { own == order } else { low_bit % 8 + result.width <= 8 }
 
   if profile.is_constant(low_bit) { return constant_from(profile, low_bit) }
-  joints = joints_from(profile, low_bit, order, min(room, max_width))
+  is_packed = low_bit % 8 != 0 and below is some(:measured(_))
+  joints = joints_from(profile, low_bit, order, min(room, max_width), is_packed)
   kind = number_kind(joints) else return Field { low_bit, width: 1, byte_order: none, kind: :flag }
   width = joints.size + 1
   Field { low_bit, width, byte_order: if low_bit % 8 + width > 8 { order } else { none }, kind }
@@ -39,7 +47,13 @@ fn constant_from(profile: Profile, low_bit: Size) -> Field {
 }
 
 // Climbs from a bit for as long as the next one seems to belong to the same number.
-fn joints_from(profile: Profile, low_bit: Size, order: ByteOrder, room: Int) -> List<Joint> {
+fn joints_from(
+  profile: Profile,
+  low_bit: Size,
+  order: ByteOrder,
+  room: Int,
+  is_packed: Bool,
+) -> List<Joint> {
   require low_bit < profile.bits.size, room >= 1
 
   claim result.size < room
@@ -55,16 +69,14 @@ fn joints_from(profile: Profile, low_bit: Size, order: ByteOrder, room: Int) -> 
     bit = bit_above(low_bit, joints.size, order)
     link = link_above(profile, bit, order) else break
     bond = link.bond() else break
-    belongs = match bond {
-      // A number's lowest bit has no twin, so these are two flags that mirror each other.
-      :twin => not joints.is_empty()
-      :carry => true
 
-      // A checksum looks just like noise, so noise stops at the end of its byte.
-      :loose => bit % 8 != 7
-    }
+    // A checksum looks just like noise, so noise stops at the end of its byte. But if a value ends
+    // partway through a byte, noise in the rest of that byte is likely the bottom of the next
+    // value.
+    if bond is :loose and bit % 8 == 7 and not (is_packed and joints.size < 8) { break }
 
-    if not belongs { break }
+    // A number's lowest bit has no twin, so these are two flags that mirror each other.
+    if bond is :twin and joints.is_empty() { break }
     joints.push(Joint { link, bond })
   }
 

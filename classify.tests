@@ -4,7 +4,7 @@ fn fields_of(signals: [Signal]) -> List<Field> { layout_of(pack(:little_endian, 
 
 test "packed measured values are told apart, with their noisy bits" {
   seed = each(0..5)
-  noise = each(0.0, 1.0, 3.0)
+  noise = each(0.0, 1.0, 3.0, 10.0)
   first = wave(12, 2000.0, 1500.0, noise, seed)
   second = wave(12, 2000.0, 300.0, noise, seed + 100)
   expect fields_of([first, second])
@@ -12,7 +12,7 @@ test "packed measured values are told apart, with their noisy bits" {
 }
 
 // The tallies of these four bits are the same as those of a four-bit checksum.
-test "noise that fills a value's share of a byte is a field of its own" {
+test "noise ends with its byte, unless it's packed against another value" {
   expect fields_of([fixed(4, 0), wave(12, 2000.0, 300.0, 10.0, 100)]) == [
     within_byte(0, 4, :constant(0)),
     within_byte(4, 4, :noise),
@@ -56,6 +56,13 @@ test "a checksum isn't taken for part of the value beside it" {
     within_byte(8, 8, :measured(:unsigned)),
     within_byte(16, 8, :noise),
   ]
+}
+
+test "a checksum stays apart when some frames are repeated" {
+  frames = pack(:little_endian, [dice(8, 1), wave(8, 128.0, 50.0, 4.0, 2)])
+  repeated = List.filled_by(frames.size, at => frames[at * 3 / 4])
+  expect layout_of(repeated).fields
+    == [within_byte(0, 8, :noise), within_byte(8, 8, :measured(:unsigned))]
 }
 
 test "no field is wider than 64 bits" {

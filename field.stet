@@ -17,7 +17,7 @@ pub type Kind =
   // A number that tends to stay near its last value.
   | measured(Sign)
 
-  // Bits within one byte that flip like tossed coins, as those of a checksum do.
+  // Bits that flip like tossed coins, as those of a checksum do.
   | noise
 
 // A signed number is in two's complement.
@@ -43,6 +43,11 @@ pub fn Field.read(self, frame: [u8]) -> i128 {
 // Reads a number of the given width as two's complement.
 pub fn signed(value: i128, width: Width) -> i128 {
   if value >= i128(1) << (width - 1) { value - (i128(1) << width) } else { value }
+}
+
+// The lowest-numbered of the field's bits.
+internal fn Field.first_bit(self) -> Int {
+  if @byte_order is :big_endian { @bit(@width - 1).round_down(8) } else { @low_bit }
 }
 
 internal fn Field.bit(self, place: Int) -> Int {

@@ -1,5 +1,6 @@
 // Divides a frame into fields.
-import ./bits { FrameSize }
+import ./bits { ByteOrder, FrameSize, rank }
+import ./byte_orders { byte_orders }
 import ./classify { field_from, is_honest }
 import ./field { Field }
 import ./mirrors { Mirror }
@@ -32,16 +33,56 @@ pub fn Layout.propose(profile: Profile) -> Layout fails NoFrames {
   }
 
   if profile.frame_count == 0 { fail NoFrames {} }
-  var fields = List<Field>(), at = 0
-  while at < profile.bits.size {
-    invariant 0 <= at <= profile.bits.size
-    invariant every bit: Size { fields.count(field => field.covers(bit)) == Int(bit < at) }
+  orders = byte_orders(profile)
+  var fields = List<Field>(), start = 0
+  for byte, order in orders {
+    invariant 0 <= start <= byte
+    invariant byte < orders.size or start == byte
+    invariant every bit: Size {
+      fields.count(field => field.covers(bit)) == Int(bit < 8 * start)
+    }
+
     invariant every field in fields { is_honest(field, profile) }
 
-    field = field_from(profile, at, :little_endian, profile.bits.size - at)
+    if orders.get(byte + 1) == order { continue }
+    fields.append(divide(profile, start, byte + 1, order))
+    start = byte + 1
+  }
+
+  fields.sort_by(field => field.first_bit())
+  Layout { frame_size: profile.frame_size, fields, mirrors: profile.mirrors() }
+}
+
+// The order of the fields that span bytes. It's none if there are no such fields, or they disagree.
+pub fn Layout.byte_order(self) -> ByteOrder? {
+  orders = @fields.filter_map(field => field.byte_order)
+  first = try orders.first()
+  if orders.all(order => order == first) { first } else { none }
+}
+
+// Divides the bytes start..end, which have the same order, from their least significant bit up.
+fn divide(profile: Profile, start: Size, end: Size, order: ByteOrder) -> List<Field> {
+  require start < end <= profile.frame_size
+
+  claim every field in result { is_honest(field, profile) }
+  claim every bit: Size {
+    result.count(field => field.covers(bit)) == Int(8 * start <= bit < 8 * end)
+  }
+
+  lowest = rank(8 * if order is :little_endian { start } else { end - 1 }, order)
+  limit = lowest + 8 * (end - start)
+  var fields = List<Field>(), at = lowest
+  while at < limit {
+    invariant lowest <= at <= limit
+    invariant every field in fields { is_honest(field, profile) }
+    invariant every bit: Size {
+      fields.count(field => field.covers(bit)) == Int(lowest <= rank(bit, order) < at)
+    }
+
+    field = field_from(profile, rank(at, order), order, limit - at, below: fields.last()?.kind)
     fields.push(field)
     at += field.width
   }
 
-  Layout { frame_size: profile.frame_size, fields, mirrors: profile.mirrors() }
+  fields
 }

@@ -34,9 +34,12 @@ pub fn link_above(profile: Profile, bit: Int, order: ByteOrder) -> Link? {
 // Returns none if the two bits seem unrelated.
 pub fn Link.bond(self) -> Bond? {
   if @lower.flips() == @pair.together() and @upper_alone() == 0 { return :twin }
-  if @is_carry() { return :carry }
+  if @is_carry() or @is_faint_carry() { return :carry }
   if @is_loose() { :loose } else { none }
 }
+
+// How strongly the upper bit's flips depend on what the lower bit does.
+pub fn Link.evidence(self) -> F64 { @flip_evidence() }
 
 pub fn Link.is_busy(self) -> Bool { share(@lower.flips(), @steps) >= busy_share }
 
@@ -60,6 +63,15 @@ fn Link.is_carry(self) -> Bool {
   // A lower bit that nearly always flips would leave little unexplained just by chance.
   by_chance = min(share(@lower_stays(), @steps), 0.5)
   unexplained <= by_chance * 2.0 / 3.0 and @flip_evidence() >= min_evidence
+}
+
+// Low in a fast-moving number, carries only tilt the odds. Noisy bits that pause at the same times
+// depend on each other too, but those flip equally often.
+fn Link.is_faint_carry(self) -> Bool {
+  @is_busy()
+    and @is_loose()
+    and @flip_evidence() >= 2.0 * min_evidence
+    and evidence_of_difference(@lower.flips(), @steps, @upper.flips(), @steps) >= min_evidence
 }
 
 fn Link.is_loose(self) -> Bool {

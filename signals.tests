@@ -71,3 +71,7 @@ pub fn within_byte(low_bit: Int, width: Int, kind: Kind) -> Field {
 pub fn little(low_bit: Int, width: Int, kind: Kind) -> Field {
   Field { low_bit, width, byte_order: :little_endian, kind }
 }
+
+pub fn big(low_bit: Int, width: Int, kind: Kind) -> Field {
+  Field { low_bit, width, byte_order: :big_endian, kind }
+}

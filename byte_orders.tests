@@ -1,0 +1,42 @@
+import ./field { Kind }
+import ./signals { big, fixed, layout_of, little, pack, wave, within_byte }
+
+test "packed big-endian values are found" {
+  seed = each(0..5)
+  values = [wave(12, 2000.0, 1500.0, 1.0, seed), wave(12, 2000.0, 300.0, 3.0, seed + 100)]
+  layout = layout_of(pack(:big_endian, values))
+  expect layout.fields == [big(12, 12, :measured(:unsigned)), big(16, 12, :measured(:unsigned))]
+  expect layout.byte_order() == :big_endian
+}
+
+test "one frame can have both orders" {
+  first = pack(:big_endian, [wave(16, 0.0, 900.0, 2.0, 1)])
+  second = pack(:little_endian, [wave(16, 0.0, 900.0, 2.0, 2)])
+  layout = layout_of(List.filled_by(first.size, at => first[at] + second[at] + first[at]))
+  signed = Kind.measured(:signed)
+  expect layout.fields == [big(8, 16, signed), little(16, 16, signed), big(40, 16, signed)]
+  expect layout.byte_order() is none
+}
+
+// Any two of the sign bytes fit either order equally well.
+test "bytes that only hold the sign follow the rest of their number" {
+  order = each(ByteOrder.all)
+  layout = layout_of(pack(order, [wave(32, 0.0, 20.0, 2.0, 1), wave(32, 0.0, 20.0, 2.0, 2)]))
+  expect layout.fields.map(field => field.width) == [32, 32]
+  expect layout.byte_order() == order
+}
+
+// The second value's low byte carries into the first value's high byte too.
+test "a value that's sent twice isn't read backward" {
+  order = each(ByteOrder.all)
+  value = wave(16, 0.0, 900.0, 2.0, 1)
+  layout = layout_of(pack(order, [value, value]))
+  expect layout.fields.map(field => field.width) == [16, 16]
+  expect layout.byte_order() == order
+}
+
+test "no order is proposed if no field spans bytes" {
+  layout = layout_of(pack(:big_endian, [fixed(8, 0), wave(8, 128.0, 50.0, 1.0, 1)]))
+  expect layout.fields == [within_byte(0, 8, :constant(0)), within_byte(8, 8, :measured(:unsigned))]
+  expect layout.byte_order() is none
+}
