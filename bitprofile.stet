@@ -24,3 +24,4 @@ pub type NoFrames = layout.NoFrames
 pub type Field = field.Field
 pub type Kind = field.Kind
 pub type Sign = field.Sign
+pub type Pace = field.Pace

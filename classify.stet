@@ -2,6 +2,7 @@
 import ./bits { ByteOrder, bit_above }
 import ./field { Field, Kind, max_width }
 import ./links { Bond, Link, link_above }
+import ./pace { pace_of }
 import ./profile { Profile }
 
 // A link inside a field, and why its bits were joined.
@@ -75,6 +76,9 @@ fn joints_from(
     // value.
     if bond is :loose and bit % 8 == 7 and not (is_packed and joints.size < 8) { break }
 
+    // A number's noise is below the bits that count, and never above them.
+    if bond is :loose and joints.any(joint => joint.bond is :count) { break }
+
     // A number's lowest bit has no twin, so these are two flags that mirror each other.
     if bond is :twin and joints.is_empty() { break }
     joints.push(Joint { link, bond })
@@ -85,10 +89,17 @@ fn joints_from(
 
 // Returns none if the joined bits are better taken as separate flags.
 fn number_kind(joints: [Joint]) -> Kind? {
+  require joints.size < max_width
+
   bottom = try joints.first()
+  pace = pace_of(joints.map(joint => joint.link))
+  counts = joints.count(joint => joint.bond is :count)
+  carries = joints.count(joint => joint.bond is :carry)
+  if pace is not :uneven or counts > carries { return :counter(pace) }
+
   measured =
     Kind.measured(if joints[joints.size - 1].link.is_sign_change() { :signed } else { :unsigned })
-  if joints.any(joint => joint.bond is :carry) { return measured }
+  if carries > 0 { return measured }
 
   // Status flags often change together, and without a carry nothing says that they're a number.
   if not bottom.link.is_busy() { return none }

@@ -30,7 +30,7 @@ test "a value that crosses zero is signed, and keeps its sign bits" {
   frames = pack(:little_endian, [value])
   fields = layout_of(frames).fields
   expect fields == [little(0, 32, :measured(:signed))]
-  expect frames.map(frame => Int(fields[0].read(frame))) == value.values
+  for at, frame in frames { expect fields[0].read(frame) == value.values[at] }
 }
 
 test "a value that's only updated now and then keeps its noisy bits" {

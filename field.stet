@@ -14,11 +14,20 @@ pub type Kind =
   // A bit that changes, and doesn't seem to be part of a number.
   | flag
 
+  // A number that keeps moving the same way, and may wrap around.
+  | counter(Pace)
+
   // A number that tends to stay near its last value.
   | measured(Sign)
 
   // Bits that flip like tossed coins, as those of a checksum do.
   | noise
+
+// How a counter has moved, wrapping at its width. The first two held without exception.
+pub type Pace =
+  | every_frame(Int)  // It always moved by this step.
+  | some_frames(Int)  // It always moved by this step, or stayed as it was.
+  | uneven            // Its step varies, or it has skipped or started over.
 
 // A signed number is in two's complement.
 pub type Sign = unsigned | signed
@@ -33,10 +42,15 @@ pub data Field {
 // The field's bits, least significant first.
 pub fn Field.bits(self) -> List<Int> { List.filled_by(@width, place => @bit(place)) }
 
-// The field's value in a frame. The frame has to be long enough to hold the field.
-pub fn Field.read(self, frame: [u8]) -> i128 {
+// The field's value in a frame. Returns none if the frame is too short to hold the field.
+pub fn Field.read(self, frame: [u8]) -> i128? {
   var value: i128 = 0
-  for place in reverse 0..@width { value = 2 * value + Int(is_set(frame, @bit(place))) }
+  for place in reverse 0..@width {
+    bit = @bit(place)
+    if not (0 <= bit < 8 * frame.size) { return none }
+    value = 2 * value + Int(is_set(frame, bit))
+  }
+
   if @kind is :measured(:signed) { signed(value, @width) } else { value }
 }
 

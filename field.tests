@@ -4,6 +4,7 @@ test "a field is read in its own byte order" {
   big = Field { low_bit: 20, width: 14, byte_order: :big_endian, kind: :flag }
   expect little.read(frame) == 0x341
   expect big.read(frame) == 0x2345
+  expect big.read(frame[..2]) is none
   expect big.bits() == [20, 21, 22, 23, 8, 9, 10, 11, 12, 13, 14, 15, 0, 1]
 }
 

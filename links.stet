@@ -15,6 +15,7 @@ pub data Link { steps: Size, lower: BitCounts, upper: BitCounts, pair: PairCount
 
 pub type Bond =
   | twin   // Neither flips without the other, as in a number's sign bits.
+  | count  // The upper bit flips when the lower falls and not when it rises, or the reverse.
   | carry  // The upper bit seldom flips without the lower, as in a number that moves gradually.
   | loose  // They flip together about half the time, as in the noise at the bottom of a number.
 
@@ -34,12 +35,13 @@ pub fn link_above(profile: Profile, bit: Int, order: ByteOrder) -> Link? {
 // Returns none if the two bits seem unrelated.
 pub fn Link.bond(self) -> Bond? {
   if @lower.flips() == @pair.together() and @upper_alone() == 0 { return :twin }
+  if @is_exact_count() or @is_rough_count() { return :count }
   if @is_carry() or @is_faint_carry() { return :carry }
   if @is_loose() { :loose } else { none }
 }
 
 // How strongly the upper bit's flips depend on what the lower bit does.
-pub fn Link.evidence(self) -> F64 { @flip_evidence() }
+pub fn Link.evidence(self) -> F64 { @flip_evidence() + @direction_evidence() }
 
 pub fn Link.is_busy(self) -> Bool { share(@lower.flips(), @steps) >= busy_share }
 
@@ -47,9 +49,29 @@ pub fn Link.is_busy(self) -> Bool { share(@lower.flips(), @steps) >= busy_share 
 // change of sign, from 11 to 00, sends them the same way. A number that wraps around does both.
 pub fn Link.is_sign_change(self) -> Bool { share(@pair.same_way, @pair.together()) > 0.9 }
 
-fn Link.upper_alone(self) -> Int { @upper.flips() - @pair.together() }
+// The upper bit's digit in a fixed step, if a fixed step could explain how it followed the lower.
+// Without a digit of its own, it flips on a carry, which is when the lower bit falls.
+pub fn Link.step_digit(self) -> Bool? {
+  if @pair.with_rise == 0 and @pair.with_fall == @lower.falls { return false }
+  if @pair.with_fall == 0 and @pair.with_rise == @lower.rises { true } else { none }
+}
+
+pub fn Link.upper_alone(self) -> Int { @upper.flips() - @pair.together() }
 
 fn Link.lower_stays(self) -> Int { @steps - @lower.flips() }
+
+// A perfect fit needs no more evidence, which lets a short stream show a counter. A bit that flips
+// every time would fit by accident above one that has flipped once.
+fn Link.is_exact_count(self) -> Bool {
+  @step_digit() is not none
+    and @upper.flips() < @steps
+    and (@upper_alone() == 0 or @upper_alone() == @lower_stays())
+}
+
+fn Link.is_rough_count(self) -> Bool {
+  lean = share(@pair.with_rise, @lower.rises) - share(@pair.with_fall, @lower.falls)
+  lean.abs() >= 0.5 and @direction_evidence() >= min_evidence
+}
 
 fn Link.is_carry(self) -> Bool {
   // A number that moves by about the upper bit's worth flips it nearly every time. Then it's the
@@ -87,6 +109,11 @@ fn Link.is_loose(self) -> Bool {
 // The evidence that the upper bit's flips depend on whether the lower bit flips.
 fn Link.flip_evidence(self) -> F64 {
   evidence_of_difference(@pair.together(), @lower.flips(), @upper_alone(), @lower_stays())
+}
+
+// The evidence that the upper bit's flips depend on which way the lower bit flips.
+fn Link.direction_evidence(self) -> F64 {
+  evidence_of_difference(@pair.with_rise, @lower.rises, @pair.with_fall, @lower.falls)
 }
 
 // How much better two chances explain two sets of tries than one chance does.
