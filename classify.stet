@@ -72,19 +72,26 @@ fn joints_from(
     bond = link.bond() else break
 
     // A checksum looks just like noise, so noise stops at the end of its byte. But if a value ends
-    // partway through a byte, noise in the rest of that byte is likely the bottom of the next
-    // value.
+    // partway through a byte, noise in the rest of that byte is likely the next value's bottom.
     if bond is :loose and bit % 8 == 7 and not (is_packed and joints.size < 8) { break }
-
-    // A number's noise is below the bits that count, and never above them.
-    if bond is :loose and joints.any(joint => joint.bond is :count) { break }
-
-    // A number's lowest bit has no twin, so these are two flags that mirror each other.
-    if bond is :twin and joints.is_empty() { break }
+    if not can_extend(joints, bond) { break }
     joints.push(Joint { link, bond })
   }
 
   joints
+}
+
+fn can_extend(joints: [Joint], bond: Bond) -> Bool {
+  match bond {
+    :count | :carry => true
+
+    // A number's lowest bit has no twin, so these would be two flags that mirror each other.
+    :twin => not joints.is_empty()
+    :hint => joints.any(joint => joint.bond is :carry)
+
+    // A number's noise is below the bits that count, and never above them.
+    :loose => not joints.any(joint => joint.bond is :count)
+  }
 }
 
 // Returns none if the joined bits are better taken as separate flags.

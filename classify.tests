@@ -25,6 +25,12 @@ test "the top bits that a value never reached are constant" {
     == [little(0, 10, :measured(:unsigned)), within_byte(10, 6, :constant(0))]
 }
 
+test "a top bit that flipped only once stays with its value" {
+  // It swings between 80 and 112, and then climbs past 128.
+  value = signal(8, at => if at < 1920 { 80 + (at % 64 - 32).abs() } else { 112 + at - 1920 })
+  expect fields_of([value]) == [within_byte(0, 8, :measured(:unsigned))]
+}
+
 test "a value that crosses zero is signed, and keeps its sign bits" {
   value = wave(32, 0.0, each(0.0, 50.0, 3000.0), 3.0, 1)
   frames = pack(:little_endian, [value])

@@ -6,6 +6,9 @@ import ./profile { BitCounts, PairCounts, Profile }
 // 600 times.
 const min_evidence = 5.0
 
+// Less will do at the top of a number that's already been found, where flips are rare.
+const min_hint = 2.0
+
 // A bit whose share of flips is between these is about as restless as a tossed coin.
 const busy_share = 0.3
 const max_noisy_share = 0.8
@@ -17,6 +20,7 @@ pub type Bond =
   | twin   // Neither flips without the other, as in a number's sign bits.
   | count  // The upper bit flips when the lower falls and not when it rises, or the reverse.
   | carry  // The upper bit seldom flips without the lower, as in a number that moves gradually.
+  | hint   // It looks like a carry, but the upper bit has flipped too seldom to be sure.
   | loose  // They flip together about half the time, as in the noise at the bottom of a number.
 
 // Returns none at the edge of the frame, or if either bit has never flipped.
@@ -37,7 +41,8 @@ pub fn Link.bond(self) -> Bond? {
   if @lower.flips() == @pair.together() and @upper_alone() == 0 { return :twin }
   if @is_exact_count() or @is_rough_count() { return :count }
   if @is_carry() or @is_faint_carry() { return :carry }
-  if @is_loose() { :loose } else { none }
+  if @is_loose() { return :loose }
+  if @upper_alone() == 0 and @flip_evidence() >= min_hint { :hint } else { none }
 }
 
 // How strongly the upper bit's flips depend on what the lower bit does.
