@@ -6,6 +6,8 @@ import ./bits
 import ./field
 import ./layout
 import ./mirrors
+import ./monitor
+import ./pattern
 import ./profile
 
 pub type Width = field.Width
@@ -25,3 +27,8 @@ pub type Field = field.Field
 pub type Kind = field.Kind
 pub type Sign = field.Sign
 pub type Pace = field.Pace
+
+pub type Monitor = monitor.Monitor
+pub type Pattern = pattern.Pattern
+pub type ConstantBit = pattern.ConstantBit
+pub type SteadyCounter = pattern.SteadyCounter

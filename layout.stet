@@ -4,6 +4,7 @@ import ./byte_orders { byte_orders }
 import ./classify { field_from, is_honest }
 import ./field { Field }
 import ./mirrors { Mirror }
+import ./pattern { Pattern, patterns_of }
 import ./profile { Profile }
 
 pub type Layout {
@@ -12,6 +13,9 @@ pub type Layout {
   // In the order of their lowest-numbered bits.
   pub readonly fields: List<Field>,
   pub readonly mirrors: List<Mirror>,
+
+  // What held in every frame, for a Monitor to check.
+  pub readonly patterns: List<Pattern>,
 }
   // Every bit of the frame is in exactly one field, and no field reaches past the frame.
   claim every bit: Size {
@@ -50,7 +54,8 @@ pub fn Layout.propose(profile: Profile) -> Layout fails NoFrames {
   }
 
   fields.sort_by(field => field.first_bit())
-  Layout { frame_size: profile.frame_size, fields, mirrors: profile.mirrors() }
+  patterns = patterns_of(profile, fields)
+  Layout { frame_size: profile.frame_size, fields, mirrors: profile.mirrors(), patterns }
 }
 
 // The order of the fields that span bytes. It's none if there are no such fields, or they disagree.

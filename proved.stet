@@ -1,8 +1,10 @@
-// The laws about whole streams. This file is only here for its proofs and for the tests, and the
-// package's users can't import it.
+// The laws about whole streams. This file is only here for its proofs, and the package's users
+// can't import it.
 import ./bits { FrameSize }
 import ./layout { Layout }
 import ./mirrors { Mirror }
+import ./monitor { Monitor }
+import ./pattern { Pattern }
 import ./profile { Profile }
 
 // Anything that a caller can do to a profile. A frame may have any size.
@@ -17,6 +19,8 @@ pub fn profile_of(size: FrameSize, events: [Event]) -> Profile {
 
   claim every bit in 0..8 * size { result.bits[bit].flips() == flips_in(size, events, bit) }
 
+  claim every frame in frames_in(size, events) { result.mirrors_hold_in(frame) }
+
   var profile = Profile.new(size)
   for at, event in events {
     invariant profile.frame_size == size
@@ -30,6 +34,8 @@ pub fn profile_of(size: FrameSize, events: [Event]) -> Profile {
     invariant every bit in 0..8 * size {
       profile.bits[bit].flips() == flips_in(size, events[..at], bit)
     }
+
+    invariant every frame in frames_in(size, events[..at]) { profile.mirrors_hold_in(frame) }
 
     match event {
       :frame(frame) => profile.add(frame) catch _ {}
@@ -56,29 +62,36 @@ pub fn layout_of(size: FrameSize, events: [Event]) -> Layout {
     }
   }
 
+  // A bit is marked as a copy or an inverse only if it was one in every frame.
+  claim if succeeds {
+    every mirror in result.mirrors {
+      every frame in frames { is_mirrored(mirror, frame) }
+    }
+  }
+
   Layout.propose(profile_of(size, events))
 }
 
-// A bit is marked as a copy or an inverse only if it was one in every frame.
-pub fn mirrors_of(size: FrameSize, events: [Event]) -> List<Mirror> {
-  claim every mirror in result {
-    every frame in frames_in(size, events) {
-      (bit_of(frame, mirror.bit) != bit_of(frame, mirror.source)) == mirror.is_inverse
+// The constants and mirrors that a monitor checks held in every frame that was profiled.
+pub fn monitor_of(size: FrameSize, events: [Event]) -> Monitor {
+  claim if succeeds {
+    every pattern in result.patterns {
+      every frame in frames_in(size, events) { holds_in(pattern, frame) }
     }
   }
 
-  var profile = Profile.new(size)
-  for at, event in events {
-    invariant profile.frame_size == size
-    invariant every frame in frames_in(size, events[..at]) { profile.mirrors_hold_in(frame) }
+  Monitor.new(Layout.propose(profile_of(size, events)))
+}
 
-    match event {
-      :frame(frame) => profile.add(frame) catch _ {}
-      :break_in_stream => profile.mark_break()
+// A constant or a mirror is reported exactly if it doesn't hold in the frame.
+pub fn check_frame(edit monitor: Monitor, frame: [u8]) -> List<Pattern> {
+  claim if succeeds {
+    every pattern in monitor.patterns {
+      pattern is :counter(_) or result.has(pattern) == not holds_in(pattern, frame)
     }
   }
 
-  profile.mirrors()
+  monitor.check(frame)
 }
 
 // The laws are written in terms of these definitions, which share nothing with the package's code.
@@ -110,4 +123,18 @@ spec fn flips_in(size: Int, events: [Event], bit: Int) -> Int {
     and bit_of(before, bit) != bit_of(frame, bit)
 
   flips_in(size, earlier, bit) + Int(has_flipped)
+}
+
+// A counter says nothing about a single frame.
+spec fn holds_in(pattern: Pattern, frame: [u8]) -> Bool {
+  match pattern {
+    :constant(constant) => bit_of(frame, constant.bit) == Int(constant.is_set)
+    :mirror(mirror) => is_mirrored(mirror, frame)
+    :counter(_) => true
+  }
+}
+
+spec fn is_mirrored(mirror: Mirror, frame: [u8]) -> Bool {
+  source = bit_of(frame, mirror.source)
+  bit_of(frame, mirror.bit) == if mirror.is_inverse { 1 - source } else { source }
 }

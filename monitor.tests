@@ -1,0 +1,116 @@
+import ./bits { ByteOrder }
+import ./field { Field }
+import ./mirrors { Mirror }
+import ./pattern { ConstantBit, SteadyCounter }
+import ./signals { fixed, layout_of, pack, signal, switch, within_byte }
+import ./streams { Run, bit_of, history, profile_runs, runs_of }
+
+// Byte 0 counts. In byte 1, bit 8 is a flag, bit 15 is its inverse, and the others are 0.
+fn sample_monitor(frames_per_count: Int) -> Monitor {
+  flag = switch(0.1, 1)
+  counter = signal(8, at => at / frames_per_count)
+  inverse = signal(1, at => 1 - flag.values[at])
+  Monitor.new(layout_of(pack(:little_endian, [counter, flag, fixed(6, 0), inverse])))
+}
+
+fn steady(field: Field, may_hold: Bool) -> Pattern {
+  :counter(SteadyCounter { field, step: 1, may_hold })
+}
+
+test "each kind of pattern is reported when it's broken, and every time" {
+  var monitor = sample_monitor(1)
+  counter = steady(within_byte(0, 8, :counter(:every_frame(1))), false)
+  constant = Pattern.constant(ConstantBit { bit: 10, is_set: false })
+  mirror = Pattern.mirror(Mirror { bit: 15, source: 8, is_inverse: true })
+  expect monitor.check([255, 0x01]) == []
+  expect monitor.check([0, 0x80]) == []
+  expect monitor.check([1, 0x84]) == [constant]
+  expect monitor.check([2, 0x81]) == [mirror]
+  expect monitor.check([4, 0x80]) == [counter]
+  expect monitor.check([5, 0x80]) == []
+  expect monitor.check([5, 0x04]) == [constant, mirror, counter]
+}
+
+test "a counter that has held may hold again, but not skip or go back" {
+  var monitor = sample_monitor(3)
+  counter = steady(within_byte(0, 8, :counter(:some_frames(1))), true)
+  reports = [u8(7), 7, 8, 10, 9].map(count => monitor.check([count, 0x01]))
+  expect reports == [[], [], [], [counter], [counter]]
+}
+
+test "a break excuses a counter, and nothing else" {
+  var monitor = sample_monitor(1)
+  expect monitor.check([7, 0x01]) == []
+  monitor.mark_break()
+  expect monitor.check([90, 0x03]) == [:constant(ConstantBit { bit: 9, is_set: false })]
+}
+
+test "a frame of the wrong size is refused, and isn't a break" {
+  var monitor = sample_monitor(1)
+  expect monitor.check([7, 0x01]) == []
+  expect monitor.check([8]) fails WrongSize { expected: 2, found: 1 }
+  expect monitor.check([9, 0x01]) is [:counter(_)]
+}
+
+test "a counter that outgrows its field is reported until that's forgotten" {
+  frames = pack(each(ByteOrder.all), [signal(16, at => at)])
+  var monitor = Monitor.new(layout_of(frames[..1000])), reported = List<Int>()
+  for at in 1000..frames.size {
+    for pattern in monitor.check(frames[at]) {
+      reported.push(at)
+      monitor.forget(pattern)
+    }
+  }
+
+  expect reported == [1024]
+}
+
+test "a 64-bit counter is followed through zero" {
+  frames = pack(each(ByteOrder.all), [signal(64, at => 500 - at)])
+  var monitor = Monitor.new(layout_of(frames))
+  expect frames.all(frame => monitor.check(frame).is_empty())
+  expect monitor.check(frames[0]) is [:counter(SteadyCounter { step: -1, .. }), ..]
+}
+
+fn expect_quiet_replay(size: Int, runs: [Run]) {
+  if runs.all(run => run.is_empty()) { return }
+  var monitor = Monitor.new(Layout.propose(profile_runs(size, runs)))
+  for run in runs {
+    for frame in run { expect monitor.check(frame) == [] }
+    monitor.mark_break()
+  }
+}
+
+test "no frame that was profiled is reported" (arrays: List<List<[u8; 3]>>) {
+  expect_quiet_replay(3, runs_of(arrays))
+}
+
+// Short streams are where a counter is likeliest to fit by accident.
+test "no frame is reported in any stream of five three-bit frames, with or without a break" {
+  set_time_limit(120s)
+  for digits in 0..8.pow(5) {
+    frames = List.filled_by(5, at => List.filled(1, u8(digits / 8.pow(at) % 8)))
+    expect_quiet_replay(1, [frames])
+    expect_quiet_replay(1, [copy frames[..2], copy frames[2..]])
+  }
+}
+
+test "a frame is reported if it changes a constant or parts two mirrored bits" (
+  arrays: List<[u8; 3]>,
+  frame: [u8; 3],
+) {
+  if arrays.is_empty() { return }
+  runs = runs_of([arrays])
+  histories = List.filled_by(24, bit => history(runs, bit))
+  var is_novel = false
+  for bit, values in histories {
+    if not values.has(bit_of(frame, bit)) { is_novel = true }
+    for other in 0..bit {
+      sums = List.filled_by(values.size, at => (values[at] + histories[other][at]) % 2)
+      if not sums.has((bit_of(frame, bit) + bit_of(frame, other)) % 2) { is_novel = true }
+    }
+  }
+
+  var monitor = Monitor.new(Layout.propose(profile_runs(3, runs)))
+  expect monitor.check(frame).is_empty() == not is_novel
+}

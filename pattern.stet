@@ -1,0 +1,64 @@
+// The patterns that held in every frame of a profile, and what it takes to break one.
+import ./bits { is_set }
+import ./field { Field }
+import ./mirrors { Mirror }
+import ./profile { Profile }
+
+pub type Pattern = constant(ConstantBit) | mirror(Mirror) | counter(SteadyCounter)
+
+pub data ConstantBit { bit: Size, is_set: Bool }
+
+// A field that moves by `step` from one frame to the next, wrapping at its width.
+pub data SteadyCounter { field: Field, step: Int, may_hold: Bool }
+
+// The constants, then the mirrors, and then the counters.
+pub fn patterns_of(profile: Profile, fields: [Field]) -> List<Pattern> {
+  claim every pattern in result {
+    match pattern {
+      :constant(constant) => constant.bit < profile.bits.size
+        and profile.is_constant(constant.bit)
+        and constant.is_set == (profile.bits[constant.bit].sets > 0)
+      :mirror(mirror) => profile.mirrors().has(mirror)
+      :counter(counter) => fields.has(counter.field)
+    }
+  }
+
+  var patterns = List<Pattern>()
+  for bit, counts in profile.bits {
+    if profile.is_constant(bit) {
+      patterns.push(:constant(ConstantBit { bit, is_set: counts.sets > 0 }))
+    }
+  }
+
+  for mirror in profile.mirrors() { patterns.push(:mirror(mirror)) }
+  for field in fields {
+    if steady_counter(field) is some(counter) { patterns.push(:counter(counter)) }
+  }
+
+  patterns
+}
+
+fn steady_counter(field: Field) -> SteadyCounter? {
+  match field.kind {
+    :counter(:every_frame(step)) => SteadyCounter { field, step, may_hold: false }
+    :counter(:some_frames(step)) => SteadyCounter { field, step, may_hold: true }
+    :counter(:uneven) | :constant(_) | :flag | :measured(_) | :noise => none
+  }
+}
+
+// `previous` is none if the frame comes first or follows a break, and a counter may then be
+// anywhere.
+internal fn Pattern.is_broken_by(self, previous: List<u8>?, frame: [u8]) -> Bool {
+  match self {
+    :constant(constant) => is_set(frame, constant.bit) != constant.is_set
+    :mirror(mirror) =>
+      (is_set(frame, mirror.bit) != is_set(frame, mirror.source)) != mirror.is_inverse
+    :counter(counter) => previous is some(before) and not counter.allows(before, frame)
+  }
+}
+
+fn SteadyCounter.allows(self, before: [u8], after: [u8]) -> Bool {
+  from = @field.read(before) else panic("a layout's fields lie inside its frames")
+  to = @field.read(after) else panic("a layout's fields lie inside its frames")
+  (@may_hold and to == from) or (to - from - @step) % (i128(1) << @field.width) == 0
+}
