@@ -18,7 +18,7 @@ WrongSize is Shown {
 pub fn is_set(frame: [u8], bit: Int) -> Bool {
   require 0 <= bit < 8 * frame.size
 
-  ((frame[bit / 8] >> (bit % 8)) & 1) == 1
+  ((frame[bit >> 3] >> (bit & 7)) & 1) == 1
 }
 
 // A bit's place when the whole frame is read as one number in the given order, so that the next

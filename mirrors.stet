@@ -57,7 +57,7 @@ pub fn Groups.add(edit self, frame: [u8]) {
     }
 
     leader = @leaders[bit]
-    if differs(@first_frame, frame, bit) != differs(@first_frame, frame, leader) {
+    if leader != bit and differs(@first_frame, frame, bit) != differs(@first_frame, frame, leader) {
       @leaders[bit] = new_leaders.get_or_insert(leader, bit)
     }
   }

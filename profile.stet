@@ -158,12 +158,31 @@ fn count_bits(edit bits: [BitCounts], before: [u8], after: [u8]) {
     is_counted(old bits[bit], bits[bit], is_set(before, bit), is_set(after, bit))
   }
 
-  for bit, edit counts in bits {
-    was_set = is_set(before, bit)
-    is_now_set = is_set(after, bit)
-    counts.sets += Int(is_now_set)
-    counts.rises += Int(is_now_set & (not was_set))
-    counts.falls += Int(was_set & (not is_now_set))
+  for byte in 0..after.size {
+    invariant bits.size == old bits.size
+    invariant every bit in 8 * byte..bits.size { bits[bit] == old bits[bit] }
+    invariant every bit in 0..8 * byte {
+      is_counted(old bits[bit], bits[bit], is_set(before, bit), is_set(after, bit))
+    }
+
+    count_byte(edit bits[8 * byte..8 * byte + 8], before[byte], after[byte])
+  }
+}
+
+fn count_byte(edit bits: [BitCounts], before: u8, after: u8) {
+  require bits.size == 8
+
+  claim every bit in 0..8 {
+    is_counted(old bits[bit], bits[bit], ((before >> bit) & 1) == 1, ((after >> bit) & 1) == 1)
+  }
+
+  for bit in 0..8 { bits[bit].sets += (after >> bit) & 1 }
+
+  // Most bytes of a status frame don't change.
+  if before == after { return }
+  for bit in 0..8 {
+    bits[bit].rises += ((after & ~before) >> bit) & 1
+    bits[bit].falls += ((before & ~after) >> bit) & 1
   }
 }
 
@@ -176,19 +195,36 @@ fn count_pairs(
   require before.size == after.size
   require pairs.size == 8 * after.size - 1, big_endian_pairs.size == after.size - 1
 
-  for bit, edit pair in pairs { pair.count(before, after, bit, bit + 1) }
-  for byte, edit pair in big_endian_pairs { pair.count(before, after, 8 * byte + 15, 8 * byte) }
+  for byte, value in after {
+    flips = value ^ before[byte]
+    if flips == 0 { continue }
+    for bit in 0..7 {
+      pairs[8 * byte + bit].count(
+        flips >> bit,
+        value >> bit,
+        flips >> (bit + 1),
+        value >> (bit + 1),
+      )
+    }
+
+    if byte + 1 < after.size {
+      next = after[byte + 1]
+      pairs[8 * byte + 7].count(flips >> 7, value >> 7, next ^ before[byte + 1], next)
+    }
+
+    if byte > 0 {
+      prior = after[byte - 1]
+      big_endian_pairs[byte - 1].count(flips >> 7, value >> 7, prior ^ before[byte - 1], prior)
+    }
+  }
 }
 
-fn PairCounts.count(edit self, before: [u8], after: [u8], lower: Int, upper: Int) {
-  require before.size == after.size, 0 <= lower < 8 * after.size, 0 <= upper < 8 * after.size
-
-  is_lower_set = is_set(after, lower)
-  is_upper_set = is_set(after, upper)
-  both_flipped = (is_lower_set != is_set(before, lower)) & (is_upper_set != is_set(before, upper))
-  @with_rise += Int(both_flipped & is_lower_set)
-  @with_fall += Int(both_flipped & (not is_lower_set))
-  @same_way += Int(both_flipped & (is_lower_set == is_upper_set))
+// Only the lowest bit of each argument is read. `lower` and `upper` are the bits' new values.
+inline fn PairCounts.count(edit self, lower_flipped: u8, lower: u8, upper_flipped: u8, upper: u8) {
+  together = lower_flipped & upper_flipped & 1
+  @with_rise += together & lower
+  @with_fall += together & ~lower
+  @same_way += together & ~(lower ^ upper)
 }
 
 internal spec fn Profile.mirrors_hold_in(self, frame: [u8]) -> Bool {
