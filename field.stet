@@ -39,6 +39,34 @@ pub data Field {
   kind: Kind,
 }
 
+Kind is Shown {
+  fn text(self) -> Text {
+    match self {
+      :constant(value) => "constant 0x{value.hex(1)}"
+      :flag => "flag"
+      :counter(:every_frame(step)) => "counter, step {step}"
+      :counter(:some_frames(step)) => "counter, step {step} or 0"
+      :counter(:uneven) => "counter, uneven"
+      :measured(sign) => "measured, {sign.name}"
+      :noise => "noise"
+    }
+  }
+}
+
+// The field's bits as runs, least significant first, such as "24-31 16-19".
+internal fn Field.bits_text(self) -> Text {
+  bits = @bits()
+  var runs = List<Text>(), start = bits[0]
+  for place, bit in bits {
+    next = bits.get(place + 1)
+    if next == bit + 1 { continue }
+    runs.push(if start == bit { "{bit}" } else { "{start}-{bit}" })
+    start = next else break
+  }
+
+  runs.join(" ")
+}
+
 // The field's bits, least significant first.
 pub fn Field.bits(self) -> List<Int> { List.filled_by(@width, place => @bit(place)) }
 

@@ -1,4 +1,5 @@
 // Divides a frame into fields.
+import unicode
 import ./bits { ByteOrder, FrameSize, rank }
 import ./byte_orders { byte_orders }
 import ./classify { field_from, is_honest }
@@ -21,6 +22,32 @@ pub type Layout {
   claim every bit: Size {
     @fields.count(field => field.covers(bit)) == Int(bit < 8 * @frame_size)
   }
+
+// A table of the fields, and then the mirrors between fields. Those within one, such as its sign
+// bits, are left out.
+Layout is Shown {
+  fn text(self) -> Text {
+    var rows: List<List<Text>> = [["bits", "width", "order", "kind"]]
+    var field_at = List.filled(8 * @frame_size, 0)
+    for index, field in @fields {
+      order = match field.byte_order {
+        none => "-"
+        :little_endian => "little"
+        :big_endian => "big"
+      }
+
+      rows.push([field.bits_text(), "{field.width}", order, "{field.kind}"])
+      for bit in field.bits() { field_at[bit] = index }
+    }
+
+    var text: Text = unicode.format_table(rows, []).trim_end()
+    for mirror in @mirrors {
+      if field_at[mirror.bit] != field_at[mirror.source] { text.add("\n{mirror}") }
+    }
+
+    text
+  }
+}
 
 pub data NoFrames {}
 

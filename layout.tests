@@ -1,4 +1,4 @@
-import ./signals { within_byte }
+import ./signals { fixed, layout_of, pack, signal, switch, wave, within_byte }
 import ./streams { history, profile_runs, runs_of }
 
 expect Layout.propose(Profile.new(1)) fails NoFrames {}
@@ -30,4 +30,25 @@ fn expect_sound_layout(runs: [List<List<u8>>]) {
 
 test "fields cover the frame once, and constants never changed" (arrays: List<List<[u8; 3]>>) {
   expect_sound_layout(runs_of(arrays))
+}
+
+test "a layout prints as a table, with the mirrors between its fields" {
+  flag = switch(0.1, 1)
+  frames = pack(:big_endian, [
+    wave(12, 0.0, 50.0, 1.0, 1),
+    fixed(2, 2),
+    signal(1, at => 1 - flag.values[at]),
+    flag,
+    signal(8, at => -(at / 2)),
+  ])
+
+  expect "{layout_of(frames)}" == """
+    bits       width  order  kind
+    12-15 0-7  12     big    measured, signed
+    8          1      -      flag
+    9          1      -      flag
+    10-11      2      -      constant 0x2
+    16-23      8      -      counter, step -1 or 0
+    bit 9 inverts bit 8
+    """
 }

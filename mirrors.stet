@@ -8,6 +8,12 @@ import ./bits { is_set }
 // A bit that has equaled an earlier bit of the frame every time, or has been its opposite.
 pub data Mirror { bit: Size, source: Size, is_inverse: Bool }
 
+Mirror is Shown {
+  fn text(self) -> Text {
+    "bit {@bit} {if @is_inverse { "inverts" } else { "copies" }} bit {@source}"
+  }
+}
+
 pub type Groups {
   pub readonly first_frame: List<u8>,
 

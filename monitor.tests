@@ -114,3 +114,10 @@ test "a frame is reported if it changes a constant or parts two mirrored bits" (
   var monitor = Monitor.new(Layout.propose(profile_runs(3, runs)))
   expect monitor.check(frame).is_empty() == not is_novel
 }
+
+test "a pattern prints as what had always held" {
+  var monitor = sample_monitor(3)
+  _ = monitor.check([7, 0x01])
+  expect monitor.check([9, 0x04]).map(pattern => "{pattern}")
+    == ["bit 10 is 0", "bit 15 inverts bit 8", "bits 0-7 step by 1 or 0"]
+}

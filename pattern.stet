@@ -11,6 +11,19 @@ pub data ConstantBit { bit: Size, is_set: Bool }
 // A field that moves by `step` from one frame to the next, wrapping at its width.
 pub data SteadyCounter { field: Field, step: Int, may_hold: Bool }
 
+Pattern is Shown {
+  fn text(self) -> Text {
+    match self {
+      :constant(constant) => "bit {constant.bit} is {Int(constant.is_set)}"
+      :mirror(mirror) => "{mirror}"
+      :counter(counter) => {
+        or_hold = if counter.may_hold { " or 0" } else { "" }
+        "bits {counter.field.bits_text()} step by {counter.step}{or_hold}"
+      }
+    }
+  }
+}
+
 // The constants, then the mirrors, and then the counters.
 pub fn patterns_of(profile: Profile, fields: [Field]) -> List<Pattern> {
   claim every pattern in result {
