@@ -68,7 +68,18 @@ internal fn Field.bits_text(self) -> Text {
 }
 
 // The field's bits, least significant first.
-pub fn Field.bits(self) -> List<Int> { List.filled_by(@width, place => @bit(place)) }
+pub fn Field.bits(self) -> List<Int> {
+  claim result.size == @width
+  claim every bit: Size { result.has(bit) == @covers(bit) }
+
+  bits = List.filled_by(@width, place => @bit(place))
+  spec order = @byte_order else :little_endian
+  prove every bit: Size {
+    if @covers(bit) { bits[rank(bit, order) - rank(@low_bit, order)] == bit }
+  }
+
+  bits
+}
 
 // The field's value in a frame. Returns none if the frame is too short to hold the field.
 pub fn Field.read(self, frame: [u8]) -> i128? {
@@ -96,6 +107,7 @@ internal fn Field.bit(self, place: Int) -> Int {
   bit_above(@low_bit, place, @byte_order else :little_endian)
 }
 
+// Whether a bit is one of the field's.
 pub spec fn Field.covers(self, bit: Int) -> Bool {
   match @byte_order {
     :big_endian => 0 <= bit % 8 - @low_bit % 8 + 8 * (@low_bit / 8 - bit / 8) < @width
