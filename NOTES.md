@@ -12,3 +12,14 @@
 5. Two bits are marked as a copy or an inverse only if they were so in every frame.
 6. A frame is reported only for breaking a pattern that had always held, and every frame that breaks one of the layout's patterns is reported.
 7. A frame of the wrong size is refused, and changes nothing.
+
+## Other rules
+- Fields are listed in the order of their lowest-numbered bits.
+- Constant bits aren't listed as mirrors of one another.
+- When several bits mirror one another, each names the lowest-numbered as its source. So a fault in that one breaks all their patterns.
+- A printed layout leaves out the mirrors within one field, such as its sign bits. They're still in `mirrors`, and the monitor checks them.
+- A refused frame isn't a break: the next frame is compared with the last one that was accepted.
+- A monitor's first frame is taken to follow a break. After that, a counter is measured from the last frame checked, even if that one was reported.
+- A counter's step wraps at its width and is given with a sign, so a byte that gains 201 has a step of -55.
+- A counter that sometimes holds is uneven unless the tallies settle its step, which in a long stream means a step of 1 or -1.
+- Neighboring bits that change rarely and show no carry are separate flags, even if they often change together.
