@@ -38,8 +38,6 @@ fn constant_from(profile: Profile, low_bit: Size) -> Field {
 
   var width = 0, value: u8 = 0
   while low_bit % 8 + width < 8 and profile.is_constant(low_bit + width) {
-    invariant every bit in low_bit..low_bit + width { profile.is_constant(bit) }
-
     if profile.bits[low_bit + width].sets > 0 { value |= 1 << width }
     width += 1
   }
@@ -62,11 +60,6 @@ fn joints_from(
 
   var joints = List<Joint>()
   while joints.size + 1 < room {
-    invariant joints.size < room
-    invariant every place in 1..=joints.size {
-      is_changing(profile, bit_above(low_bit, place, order))
-    }
-
     bit = bit_above(low_bit, joints.size, order)
     link = link_above(profile, bit, order) else break
     bond = link.bond() else break

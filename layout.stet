@@ -59,6 +59,8 @@ NoFrames is Shown {
 pub fn Layout.propose(profile: Profile) -> Layout fails NoFrames {
   claim fails == (profile.frame_count == 0)
   claim if succeeds { result.frame_size == profile.frame_size }
+  claim if succeeds { result.mirrors == profile.mirrors() }
+  claim if succeeds { result.patterns == patterns_of(profile, result.fields) }
   claim if succeeds {
     every field in result.fields { is_honest(field, profile) }
   }
@@ -67,13 +69,10 @@ pub fn Layout.propose(profile: Profile) -> Layout fails NoFrames {
   orders = byte_orders(profile)
   var fields = List<Field>(), start = 0
   for byte, order in orders {
-    invariant 0 <= start <= byte
     invariant byte < orders.size or start == byte
     invariant every bit: Size {
       fields.count(field => field.covers(bit)) == Int(bit < 8 * start)
     }
-
-    invariant every field in fields { is_honest(field, profile) }
 
     if orders.get(byte + 1) == order { continue }
     fields.append(divide(profile, start, byte + 1, order))
@@ -106,7 +105,6 @@ fn divide(profile: Profile, start: Size, end: Size, order: ByteOrder) -> List<Fi
   var fields = List<Field>(), at = lowest
   while at < limit {
     invariant lowest <= at <= limit
-    invariant every field in fields { is_honest(field, profile) }
     invariant every bit: Size {
       fields.count(field => field.covers(bit)) == Int(lowest <= rank(bit, order) < at)
     }

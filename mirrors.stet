@@ -46,8 +46,7 @@ pub fn Groups.add(edit self, frame: [u8]) {
   // The bits that leave a group in this frame stay together, behind the first of them.
   var new_leaders = Map<Size, Size>()
   for bit in 0..@leaders.size {
-    invariant @first_frame == old @first_frame and @leaders.size == old @leaders.size
-    invariant every later in bit..@leaders.size { @leaders[later] == old @leaders[later] }
+    // Each bit so far has a leader from its old group, and agrees with it in this frame.
     invariant every done in 0..bit {
       @leaders[done] <= done
         and @leaders[@leaders[done]] == @leaders[done]

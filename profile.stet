@@ -159,12 +159,6 @@ fn count_bits(edit bits: [BitCounts], before: [u8], after: [u8]) {
   }
 
   for byte in 0..after.size {
-    invariant bits.size == old bits.size
-    invariant every bit in 8 * byte..bits.size { bits[bit] == old bits[bit] }
-    invariant every bit in 0..8 * byte {
-      is_counted(old bits[bit], bits[bit], is_set(before, bit), is_set(after, bit))
-    }
-
     count_byte(edit bits[8 * byte..8 * byte + 8], before[byte], after[byte])
   }
 }
