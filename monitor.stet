@@ -14,6 +14,7 @@ pub type Monitor {
 
 // The monitor's first frame is taken to follow a break.
 pub fn Monitor.new(layout: Layout) -> Monitor {
+  claim result.frame_size == layout.frame_size
   claim result.patterns == layout.patterns and result.previous is none
 
   Monitor { frame_size: layout.frame_size, patterns: layout.patterns, previous: none }
@@ -45,6 +46,9 @@ pub fn Monitor.mark_break(edit self) {
 // constant only because the counter hadn't reached it yet.
 pub fn Monitor.forget(edit self, pattern: Pattern) {
   claim @patterns == (old @patterns).filter(other => other != pattern)
+
+  // It isn't a break, so the next frame's counters are still checked.
+  claim identical(self, Monitor { ..old self, patterns: @patterns })
 
   @patterns.retain(other => other != pattern)
 }

@@ -52,6 +52,17 @@ test "a frame of the wrong size is refused, and isn't a break" {
   expect monitor.check([9, 0x01]) is [:counter(_)]
 }
 
+test "forgetting a pattern isn't a break, and leaves the others in force" {
+  var monitor = sample_monitor(1)
+  constant = Pattern.constant(ConstantBit { bit: 10, is_set: false })
+  expect monitor.check([7, 0x05]) == [constant]
+  monitor.forget(constant)
+  expect monitor.check([9, 0x07]) == [
+    :constant(ConstantBit { bit: 9, is_set: false }),
+    steady(within_byte(0, 8, :counter(:every_frame(1))), false),
+  ]
+}
+
 test "a counter that outgrows its field is reported until that's forgotten" {
   frames = pack(each(ByteOrder.all), [signal(16, at => at)])
   var monitor = Monitor.new(layout_of(frames[..1000])), reported = List<Int>()
