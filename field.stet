@@ -70,11 +70,11 @@ internal fn Field.bits_text(self) -> Text {
 // The field's bits, least significant first.
 pub fn Field.bits(self) -> List<Int> {
   claim result.size == @width
-  claim every bit: Size { result.has(bit) == @covers(bit) }
+  claim every bit: Int { result.has(bit) == @covers(bit) }
 
   bits = List.filled_by(@width, place => @bit(place))
   spec order = @byte_order else :little_endian
-  prove every bit: Size {
+  prove every bit: Int {
     if @covers(bit) { bits[rank(bit, order) - rank(@low_bit, order)] == bit }
   }
 
@@ -107,10 +107,12 @@ internal fn Field.bit(self, place: Int) -> Int {
   bit_above(@low_bit, place, @byte_order else :little_endian)
 }
 
-// Whether a bit is one of the field's.
+// Whether a bit is one of the field's. A big-endian field that ran off the front of the frame would
+// cover negative bits.
 pub spec fn Field.covers(self, bit: Int) -> Bool {
   match @byte_order {
-    :big_endian => 0 <= bit % 8 - @low_bit % 8 + 8 * (@low_bit / 8 - bit / 8) < @width
+    :big_endian =>
+      0 <= bit.floor_mod(8) - @low_bit % 8 + 8 * (@low_bit / 8 - bit.floor_div(8)) < @width
     else => 0 <= bit - @low_bit < @width
   }
 }

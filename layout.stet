@@ -18,9 +18,9 @@ pub type Layout {
   // What held in every frame, for a Monitor to check.
   pub readonly patterns: List<Pattern>,
 }
-  // Every bit of the frame is in exactly one field, and no field reaches past the frame.
-  claim every bit: Size {
-    @fields.count(field => field.covers(bit)) == Int(bit < 8 * @frame_size)
+  // Every bit of the frame is in exactly one field, and no field runs off either end.
+  claim every bit: Int {
+    @fields.count(field => field.covers(bit)) == Int(0 <= bit < 8 * @frame_size)
   }
 
 // A table of the fields, and then the mirrors between fields. Those within one, such as its sign
@@ -70,8 +70,8 @@ pub fn Layout.propose(profile: Profile) -> Layout fails NoFrames {
   var fields = List<Field>(), start = 0
   for byte, order in orders {
     invariant byte < orders.size or start == byte
-    invariant every bit: Size {
-      fields.count(field => field.covers(bit)) == Int(bit < 8 * start)
+    invariant every bit: Int {
+      fields.count(field => field.covers(bit)) == Int(0 <= bit < 8 * start)
     }
 
     if orders.get(byte + 1) == order { continue }
@@ -96,7 +96,7 @@ fn divide(profile: Profile, start: Size, end: Size, order: ByteOrder) -> List<Fi
   require start < end <= profile.frame_size
 
   claim every field in result { is_honest(field, profile) }
-  claim every bit: Size {
+  claim every bit: Int {
     result.count(field => field.covers(bit)) == Int(8 * start <= bit < 8 * end)
   }
 
@@ -105,7 +105,7 @@ fn divide(profile: Profile, start: Size, end: Size, order: ByteOrder) -> List<Fi
   var fields = List<Field>(), at = lowest
   while at < limit {
     invariant lowest <= at <= limit
-    invariant every bit: Size {
+    invariant every bit: Int {
       fields.count(field => field.covers(bit)) == Int(lowest <= rank(bit, order) < at)
     }
 
