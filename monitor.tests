@@ -76,6 +76,27 @@ test "a counter that outgrows its field is reported until that's forgotten" {
   expect reported == [1024]
 }
 
+test "a skip is reported for a counter of any width, in either order" {
+  order = each(ByteOrder.all)
+  width = each(3, 8, 12, 16, 32, 63, 64)
+  frames = pack(order, [fixed(64, 0), signal(width, at => 500 - at), fixed(64 - width, 0)])
+  layout = layout_of(frames)
+  [field] = layout.fields.filter(field => field.kind is not :constant(_)) else panic("one counter")
+  expect field.width == width
+
+  var monitor = Monitor.new(layout)
+  expect monitor.check(frames[0]) == [] and monitor.check(frames[1]) == []
+  expect monitor.check(frames[3]) == [:counter(SteadyCounter { field, step: -1, may_hold: false })]
+}
+
+test "a constant is checked at any place in a long frame" {
+  bit = each(0, 63, 64, 255, 256, 65_536, 79_999)
+  var frame = List.filled(10_000, u8(0xff))
+  var monitor = Monitor.new(layout_of([frame]))
+  frame[bit / 8] ^= 1 << (bit % 8)
+  expect monitor.check(frame) == [:constant(ConstantBit { bit, is_set: true })]
+}
+
 test "a 64-bit counter is followed through zero" {
   frames = pack(each(ByteOrder.all), [signal(64, at => 500 - at)])
   var monitor = Monitor.new(layout_of(frames))

@@ -32,9 +32,19 @@ pub fn patterns_of(profile: Profile, fields: [Field]) -> List<Pattern> {
         and profile.is_constant(constant.bit)
         and constant.is_set == (profile.bits[constant.bit].sets > 0)
       :mirror(mirror) => profile.mirrors().has(mirror)
-      :counter(counter) => fields.has(counter.field)
+      :counter(counter) => fields.has(counter.field) and counter.has_pace_of_field()
     }
   }
+
+  // None is left out.
+  claim every bit, counts in profile.bits {
+    if profile.is_constant(bit) {
+      result.has(:constant(ConstantBit { bit, is_set: counts.sets > 0 }))
+    }
+  }
+
+  claim every mirror in profile.mirrors() { result.has(:mirror(mirror)) }
+  claim every field in fields { has_counter_for(result, field) }
 
   var patterns = List<Pattern>()
   for bit, counts in profile.bits {
@@ -74,4 +84,20 @@ fn SteadyCounter.allows(self, before: [u8], after: [u8]) -> Bool {
   from = @field.read(before) else panic("a layout's fields lie inside its frames")
   to = @field.read(after) else panic("a layout's fields lie inside its frames")
   (@may_hold and to == from) or (to - from - @step) % (i128(1) << @field.width) == 0
+}
+
+// Whether a counter's step is the one that its field's kind gives.
+pub spec fn SteadyCounter.has_pace_of_field(self) -> Bool {
+  @field.kind == :counter(if @may_hold { :some_frames(@step) } else { :every_frame(@step) })
+}
+
+// Whether the patterns include this field's step, if it has one.
+pub spec fn has_counter_for(patterns: [Pattern], field: Field) -> Bool {
+  match field.kind {
+    :counter(:every_frame(step)) =>
+      patterns.has(:counter(SteadyCounter { field, step, may_hold: false }))
+    :counter(:some_frames(step)) =>
+      patterns.has(:counter(SteadyCounter { field, step, may_hold: true }))
+    else => true
+  }
 }

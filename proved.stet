@@ -4,7 +4,7 @@ import ./bits { FrameSize }
 import ./layout { Layout }
 import ./mirrors { Mirror }
 import ./monitor { Monitor }
-import ./pattern { Pattern }
+import ./pattern { ConstantBit, Pattern, has_counter_for }
 import ./profile { Profile }
 
 // Anything that a caller can do to a profile. A frame may have any size.
@@ -54,10 +54,7 @@ pub fn layout_of(size: FrameSize, events: [Event]) -> Layout {
   claim if succeeds {
     every field in result.fields {
       every bit in 0..8 * size {
-        if field.covers(bit) {
-          (field.kind is :constant(_))
-            == every frame in frames { bit_of(frame, bit) == bit_of(frames[0], bit) }
-        }
+        if field.covers(bit) { (field.kind is :constant(_)) == never_changed(frames, bit) }
       }
     }
   }
@@ -69,7 +66,32 @@ pub fn layout_of(size: FrameSize, events: [Event]) -> Layout {
     }
   }
 
-  Layout.propose(profile_of(size, events))
+  // The patterns include every bit that never changed, and each of the layout's mirrors and steps.
+  claim if succeeds {
+    every bit in 0..8 * size {
+      if never_changed(frames, bit) {
+        result.patterns.has(:constant(ConstantBit { bit, is_set: bit_of(frames[0], bit) == 1 }))
+      }
+    }
+  }
+
+  claim if succeeds {
+    every mirror in result.mirrors { result.patterns.has(:mirror(mirror)) }
+  }
+
+  claim if succeeds {
+    every field in result.fields { has_counter_for(result.patterns, field) }
+  }
+
+  profile = profile_of(size, events)
+  prove every bit in 0..8 * size { profile.is_constant(bit) == never_changed(frames, bit) }
+  prove every bit in 0..8 * size {
+    if not frames.is_empty() and never_changed(frames, bit) {
+      (profile.bits[bit].sets > 0) == (bit_of(frames[0], bit) == 1)
+    }
+  }
+
+  Layout.propose(profile)
 }
 
 // The constants and mirrors that a monitor checks held in every frame that was profiled.
@@ -123,6 +145,10 @@ spec fn flips_in(size: Int, events: [Event], bit: Int) -> Int {
     and bit_of(before, bit) != bit_of(frame, bit)
 
   flips_in(size, earlier, bit) + Int(has_flipped)
+}
+
+spec fn never_changed(frames: [List<u8>], bit: Int) -> Bool {
+  every frame in frames { bit_of(frame, bit) == bit_of(frames[0], bit) }
 }
 
 // A counter says nothing about a single frame.
