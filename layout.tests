@@ -1,5 +1,5 @@
 import ./signals { fixed, layout_of, pack, signal, switch, wave, within_byte }
-import ./streams { history, profile_runs, runs_of }
+import ./streams { history, profile_runs, runs_of, wide_runs }
 
 expect Layout.propose(Profile.new(1)) fails NoFrames {}
 
@@ -30,6 +30,10 @@ fn expect_sound_layout(runs: [List<List<u8>>]) {
 
 test "fields cover the frame once, and constants never changed" (arrays: List<List<[u8; 3]>>) {
   expect_sound_layout(runs_of(arrays))
+}
+
+test "fields cover a wide frame once, and its constants never changed" (seed: Int) {
+  expect_sound_layout(wide_runs(seed))
 }
 
 test "a layout prints as a table, with the mirrors between its fields" {

@@ -27,6 +27,7 @@ pub fn Groups.new(first_frame: [u8]) -> Groups {
   require first_frame.size <= 1 << 45
 
   claim result.agree_in(first_frame)
+  claim result.first_frame == first_frame and every leader in result.leaders { leader == 0 }
 
   Groups { first_frame, leaders: List.filled(8 * first_frame.size, Size(0)) }
 }
@@ -43,6 +44,16 @@ pub fn Groups.add(edit self, frame: [u8]) {
     if (old self).agree_in(earlier) { @agree_in(earlier) }
   }
 
+  // Two bits of a group only part if they disagree.
+  claim every bit in 0..@leaders.size {
+    every other in 0..bit {
+      if old @leaders[bit] == old @leaders[other]
+          and differs(@first_frame, frame, bit) == differs(@first_frame, frame, other) {
+        @leaders[bit] == @leaders[other]
+      }
+    }
+  }
+
   // The bits that leave a group in this frame stay together, behind the first of them.
   var new_leaders = Map<Size, Size>()
   for bit in 0..@leaders.size {
@@ -52,6 +63,15 @@ pub fn Groups.add(edit self, frame: [u8]) {
         and @leaders[@leaders[done]] == @leaders[done]
         and old @leaders[@leaders[done]] == old @leaders[done]
         and differs(@first_frame, frame, done) == differs(@first_frame, frame, @leaders[done])
+    }
+
+    // It has kept its leader, or else it has the one that was chosen for all that leave.
+    invariant every done in 0..bit {
+      if differs(@first_frame, frame, done) == differs(@first_frame, frame, old @leaders[done]) {
+        @leaders[done] == old @leaders[done]
+      } else {
+        new_leaders.get(old @leaders[done]) == @leaders[done]
+      }
     }
 
     invariant every left, leader in new_leaders {
@@ -81,6 +101,18 @@ pub spec fn Groups.agree_in(self, frame: [u8]) -> Bool {
   frame.size == @first_frame.size and every bit, leader in @leaders {
     differs(@first_frame, frame, bit) == differs(@first_frame, frame, leader)
   }
+}
+
+// Whether the mirror's bits are still in one group, and are alike or opposite as it says. Unlike
+// `has`, this takes any earlier bit as the source.
+pub spec fn Groups.allow(self, mirror: Mirror) -> Bool {
+  mirror.source < mirror.bit < @leaders.size
+    and @leaders[mirror.bit] == @leaders[mirror.source]
+    and mirror.holds_in(@first_frame)
+}
+
+pub spec fn Mirror.holds_in(self, frame: [u8]) -> Bool {
+  @source < @bit < 8 * frame.size and (is_set(frame, @bit) != is_set(frame, @source)) == @is_inverse
 }
 
 pub spec fn Groups.has(self, mirror: Mirror) -> Bool {

@@ -1,4 +1,4 @@
-import ./streams { history, profile_runs, runs_of }
+import ./streams { Run, history, profile_runs, runs_of, wide_runs, wide_size }
 
 test "copies and inverses are found in any byte, and constants aren't listed" {
   profile = profile_runs(2, [[[0x01, 0x10], [0x00, 0x80], [0x03, 0x10]]])
@@ -17,9 +17,8 @@ test "bits that leave a group together still mirror each other" {
     == [Mirror { bit: 2, source: 1, is_inverse: false }]
 }
 
-test "the mirrors are those that comparing every pair finds" (arrays: List<List<[u8; 3]>>) {
-  runs = runs_of(arrays)
-  histories = List.filled_by(24, bit => history(runs, bit))
+fn expect_every_mirror(size: Int, runs: [Run]) {
+  histories = List.filled_by(8 * size, bit => history(runs, bit))
   var expected = List<Mirror>()
   for bit, values in histories {
     if not (values.has(0) and values.has(1)) { continue }
@@ -28,5 +27,15 @@ test "the mirrors are those that comparing every pair finds" (arrays: List<List<
     expected.push(Mirror { bit, source, is_inverse: histories[source] == inverse })
   }
 
-  expect profile_runs(3, runs).mirrors() == expected
+  expect profile_runs(size, runs).mirrors() == expected
 }
+
+test "the mirrors are those that comparing every pair finds" (arrays: List<List<[u8; 3]>>) {
+  expect_every_mirror(3, runs_of(arrays))
+}
+
+test "no mirror is missed in wide frames" (seed: Int) {
+  expect_every_mirror(wide_size, wide_runs(seed))
+}
+
+expect "{Mirror { bit: 9, source: 2, is_inverse: false }}" == "bit 9 copies bit 2"

@@ -40,6 +40,7 @@ pub type Profile {
   claim @bits.size == 8 * @frame_size
   claim @pairs.size == @bits.size - 1 and @big_endian_pairs.size == @frame_size - 1
   claim if @groups is some(groups) { groups.first_frame.size == @frame_size }
+  claim (@groups is none) == (@frame_count == 0)
   claim if @previous is some(frame) { frame.size == @frame_size }
 
   // A bit that has flipped has been seen both set and clear.
@@ -98,6 +99,10 @@ pub fn Profile.add(edit self, frame: [u8]) fails WrongSize {
     if (old self).mirrors_hold_in(earlier) { @mirrors_hold_in(earlier) }
   }
 
+  claim every mirror: Mirror {
+    if succeeds and (old self).allows(mirror) and mirror.holds_in(frame) { @allows(mirror) }
+  }
+
   if frame.size != @frame_size { fail WrongSize { expected: @frame_size, found: frame.size } }
 
   // With nothing to follow, the frame is compared with itself, so no bit flips.
@@ -140,7 +145,15 @@ pub fn Profile.is_constant(self, bit: Int) -> Bool {
 
 // Each changing bit that has always copied or inverted an earlier one, with the earliest of those.
 pub fn Profile.mirrors(self) -> List<Mirror> {
-  claim every mirror in result { @groups is some(groups) and groups.has(mirror) }
+  claim every mirror in result {
+    @groups is some(groups) and groups.has(mirror) and not @is_constant(mirror.bit)
+  }
+
+  claim every mirror: Mirror {
+    if mirror.bit < @bits.size and not @is_constant(mirror.bit) and @allows(mirror) {
+      any listed in result { listed.bit == mirror.bit and listed.source <= mirror.source }
+    }
+  }
 
   groups = @groups else return []
   var found = List<Mirror>()
@@ -223,6 +236,11 @@ inline fn PairCounts.count(edit self, lower_flipped: u8, lower: u8, upper_flippe
 
 internal spec fn Profile.mirrors_hold_in(self, frame: [u8]) -> Bool {
   @groups is some(groups) and groups.agree_in(frame)
+}
+
+// Whether no frame so far has ruled the mirror out.
+internal spec fn Profile.allows(self, mirror: Mirror) -> Bool {
+  if @groups is some(groups) { groups.allow(mirror) } else { true }
 }
 
 spec fn is_counted(before: BitCounts, after: BitCounts, was_set: Bool, is_now_set: Bool) -> Bool {

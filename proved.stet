@@ -20,6 +20,9 @@ pub fn profile_of(size: FrameSize, events: [Event]) -> Profile {
   claim every bit in 0..8 * size { result.bits[bit].flips() == flips_in(size, events, bit) }
 
   claim every frame in frames_in(size, events) { result.mirrors_hold_in(frame) }
+  claim every mirror: Mirror {
+    if always_mirrored(frames_in(size, events), size, mirror) { result.allows(mirror) }
+  }
 
   var profile = Profile.new(size)
   for at, event in events {
@@ -36,6 +39,9 @@ pub fn profile_of(size: FrameSize, events: [Event]) -> Profile {
     }
 
     invariant every frame in frames_in(size, events[..at]) { profile.mirrors_hold_in(frame) }
+    invariant every mirror: Mirror {
+      if always_mirrored(frames_in(size, events[..at]), size, mirror) { profile.allows(mirror) }
+    }
 
     match event {
       :frame(frame) => profile.add(frame) catch _ {}
@@ -59,10 +65,19 @@ pub fn layout_of(size: FrameSize, events: [Event]) -> Layout {
     }
   }
 
-  // A bit is marked as a copy or an inverse only if it was one in every frame.
+  // A bit is marked as a copy or an inverse only if it was one in every frame, and isn't constant.
   claim if succeeds {
     every mirror in result.mirrors {
-      every frame in frames { is_mirrored(mirror, frame) }
+      always_mirrored(frames, size, mirror) and not never_changed(frames, mirror.bit)
+    }
+  }
+
+  // A changing bit that always copied or inverted an earlier one is marked, with the earliest.
+  claim if succeeds {
+    every mirror: Mirror {
+      if always_mirrored(frames, size, mirror) and not never_changed(frames, mirror.bit) {
+        any marked in result.mirrors { marked.bit == mirror.bit and marked.source <= mirror.source }
+      }
     }
   }
 
@@ -149,6 +164,10 @@ spec fn flips_in(size: Int, events: [Event], bit: Int) -> Int {
 
 spec fn never_changed(frames: [List<u8>], bit: Int) -> Bool {
   every frame in frames { bit_of(frame, bit) == bit_of(frames[0], bit) }
+}
+
+spec fn always_mirrored(frames: [List<u8>], size: Int, mirror: Mirror) -> Bool {
+  mirror.source < mirror.bit < 8 * size and every frame in frames { is_mirrored(mirror, frame) }
 }
 
 // A counter says nothing about a single frame.

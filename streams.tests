@@ -1,4 +1,5 @@
 // Streams for the tests, and a plain model of them that keeps every frame.
+import random
 import ./profile { Profile }
 
 // The frames between one break and the next.
@@ -17,6 +18,25 @@ pub fn profile_runs(size: Int, runs: [Run]) -> Profile {
 // Turns generated arrays into runs of three-byte frames.
 pub fn runs_of(arrays: [List<[u8; 3]>]) -> List<Run> {
   arrays.map(run => run.map(frame => copy frame[..]))
+}
+
+pub const wide_size = 20
+
+// Runs of wider frames. Each bit is wired to one of a few sources, or to its inverse, so that there
+// are constants and mirrors in every part of the frame. Source 0 never changes.
+pub fn wide_runs(seed: Int) -> List<Run> {
+  var rng = random.new(seed)
+  sources = 2 + rng.below(40)
+  wires = List.filled_by(8 * wide_size, _ => (rng.below(sources), rng.below(2)))
+  List.filled_by(3, _ => List.filled_by(1 + rng.below(5), _ => {
+    values = List.filled_by(sources, source => if source == 0 { 0 } else { rng.below(2) })
+    var frame = List.filled(wide_size, u8(0))
+    for bit, (source, inverse) in wires {
+      frame[bit / 8] |= u8(values[source] ^ inverse) << (bit % 8)
+    }
+
+    frame
+  }))
 }
 
 pub fn bit_of(frame: [u8], bit: Int) -> Int { Int(frame[bit / 8]) / 2.pow(bit % 8) % 2 }
