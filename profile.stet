@@ -80,17 +80,31 @@ pub fn Profile.add(edit self, frame: [u8]) fails WrongSize {
     @step_count == old @step_count + Int(old @previous is not none)
   }
 
+  // With nothing to follow, no bit has flipped.
+  spec followed = old @previous else frame
+
   claim if succeeds {
     every bit in 0..@bits.size {
-      @bits[bit].sets == old @bits[bit].sets + Int(is_set(frame, bit))
+      is_counted(old @bits[bit], @bits[bit], is_set(followed, bit), is_set(frame, bit))
     }
   }
 
   claim if succeeds {
-    every bit in 0..@bits.size {
-      @bits[bit].flips()
-        == old @bits[bit].flips()
-          + Int(old @previous is some(before) and is_set(before, bit) != is_set(frame, bit))
+    every bit in 0..@pairs.size {
+      is_pair_counted(old @pairs[bit], @pairs[bit], followed, frame, bit, bit + 1)
+    }
+  }
+
+  claim if succeeds {
+    every byte in 0..@big_endian_pairs.size {
+      is_pair_counted(
+        old @big_endian_pairs[byte],
+        @big_endian_pairs[byte],
+        followed,
+        frame,
+        8 * byte + 15,
+        8 * byte,
+      )
     }
   }
 
@@ -202,10 +216,56 @@ fn count_pairs(
   require before.size == after.size
   require pairs.size == 8 * after.size - 1, big_endian_pairs.size == after.size - 1
 
+  claim every bit in 0..pairs.size {
+    is_pair_counted(old pairs[bit], pairs[bit], before, after, bit, bit + 1)
+  }
+
+  claim every byte in 0..big_endian_pairs.size {
+    is_pair_counted(
+      old big_endian_pairs[byte],
+      big_endian_pairs[byte],
+      before,
+      after,
+      8 * byte + 15,
+      8 * byte,
+    )
+  }
+
   for byte, value in after {
+    invariant every bit in 0..pairs.size {
+      if bit < 8 * byte {
+        is_pair_counted(old pairs[bit], pairs[bit], before, after, bit, bit + 1)
+      } else {
+        pairs[bit] == old pairs[bit]
+      }
+    }
+
+    invariant every at in 0..big_endian_pairs.size {
+      if at + 1 < byte {
+        is_pair_counted(
+          old big_endian_pairs[at],
+          big_endian_pairs[at],
+          before,
+          after,
+          8 * at + 15,
+          8 * at,
+        )
+      } else {
+        big_endian_pairs[at] == old big_endian_pairs[at]
+      }
+    }
+
     flips = value ^ before[byte]
     if flips == 0 { continue }
     for bit in 0..7 {
+      invariant every at in 0..pairs.size {
+        if at < 8 * byte + bit {
+          is_pair_counted(old pairs[at], pairs[at], before, after, at, at + 1)
+        } else {
+          pairs[at] == old pairs[at]
+        }
+      }
+
       pairs[8 * byte + bit].count(
         flips >> bit,
         value >> bit,
@@ -247,4 +307,21 @@ spec fn is_counted(before: BitCounts, after: BitCounts, was_set: Bool, is_now_se
   after.sets == before.sets + Int(is_now_set)
     and after.rises == before.rises + Int(is_now_set and not was_set)
     and after.falls == before.falls + Int(was_set and not is_now_set)
+}
+
+// Whether a pair's counts went from `was` to `now` as they should, for a step between two frames.
+spec fn is_pair_counted(
+  was: PairCounts,
+  now: PairCounts,
+  before: [u8],
+  after: [u8],
+  lower: Int,
+  upper: Int,
+) -> Bool {
+  together =
+    is_set(before, lower) != is_set(after, lower) and is_set(before, upper) != is_set(after, upper)
+  now.with_rise == was.with_rise + Int(together and is_set(after, lower))
+    and now.with_fall == was.with_fall + Int(together and not is_set(after, lower))
+    and now.same_way
+      == was.same_way + Int(together and is_set(after, lower) == is_set(after, upper))
 }

@@ -1,11 +1,11 @@
 // The laws about whole streams. This file is only here for its proofs, and the package's users
 // can't import it.
-import ./bits { FrameSize }
+import ./bits { ByteOrder, FrameSize }
 import ./layout { Layout }
 import ./mirrors { Mirror }
 import ./monitor { Monitor }
 import ./pattern { ConstantBit, Pattern, has_counter_for }
-import ./profile { Profile }
+import ./profile { BitCounts, PairCounts, Profile }
 
 // Anything that a caller can do to a profile. A frame may have any size.
 pub type Event = frame(List<u8>) | break_in_stream
@@ -17,7 +17,26 @@ pub fn profile_of(size: FrameSize, events: [Event]) -> Profile {
     result.bits[bit].sets == frames_in(size, events).count(frame => bit_of(frame, bit) == 1)
   }
 
-  claim every bit in 0..8 * size { result.bits[bit].flips() == flips_in(size, events, bit) }
+  claim result.step_count == steps_in(size, events).size
+  claim every bit in 0..8 * size {
+    are_flips_exact(result.bits[bit], steps_in(size, events), bit)
+  }
+
+  claim every bit in 0..8 * size {
+    result.bits[bit].flips() == steps_in(size, events).count(step => step.flipped(bit))
+  }
+
+  claim every order: ByteOrder {
+    every bit in 0..8 * size {
+      is_pair_exact(
+        result.pair_above(bit, order),
+        steps_in(size, events),
+        size,
+        bit,
+        neighbor_above(bit, order),
+      )
+    }
+  }
 
   claim every frame in frames_in(size, events) { result.mirrors_hold_in(frame) }
   claim every mirror: Mirror {
@@ -34,8 +53,25 @@ pub fn profile_of(size: FrameSize, events: [Event]) -> Profile {
         == frames_in(size, events[..at]).count(frame => bit_of(frame, bit) == 1)
     }
 
+    invariant profile.step_count == steps_in(size, events[..at]).size
     invariant every bit in 0..8 * size {
-      profile.bits[bit].flips() == flips_in(size, events[..at], bit)
+      are_flips_exact(profile.bits[bit], steps_in(size, events[..at]), bit)
+    }
+
+    invariant every bit in 0..8 * size {
+      profile.bits[bit].flips() == steps_in(size, events[..at]).count(step => step.flipped(bit))
+    }
+
+    invariant every order: ByteOrder {
+      every bit in 0..8 * size {
+        is_pair_exact(
+          profile.pair_above(bit, order),
+          steps_in(size, events[..at]),
+          size,
+          bit,
+          neighbor_above(bit, order),
+        )
+      }
     }
 
     invariant every frame in frames_in(size, events[..at]) { profile.mirrors_hold_in(frame) }
@@ -150,16 +186,49 @@ spec fn latest_in(size: Int, events: [Event]) -> List<u8>? {
   if frame.size == size { frame } else { latest_in(size, events[..events.size - 1]) }
 }
 
-// How often a bit differed from the frame before, with no break between the two.
-spec fn flips_in(size: Int, events: [Event], bit: Int) -> Int {
-  last = events.last() else return 0
-  earlier = events[..events.size - 1]
-  has_flipped = last is :frame(frame)
-    and frame.size == size
-    and latest_in(size, earlier) is some(before)
-    and bit_of(before, bit) != bit_of(frame, bit)
+// Two frames in a row, with no break between them.
+spec data Step { before: List<u8>, after: List<u8> }
 
-  flips_in(size, earlier, bit) + Int(has_flipped)
+spec fn steps_in(size: Int, events: [Event]) -> [Step] {
+  last = events.last() else return []
+  earlier = events[..events.size - 1]
+  if last is :frame(after) and after.size == size and latest_in(size, earlier) is some(before) {
+    steps_in(size, earlier) + [Step { before, after }]
+  } else {
+    steps_in(size, earlier)
+  }
+}
+
+// It's 1 if the bit rose, -1 if it fell, and otherwise 0.
+spec fn Step.move(self, bit: Int) -> Int { bit_of(@after, bit) - bit_of(@before, bit) }
+
+spec fn Step.flipped(self, bit: Int) -> Bool { @move(bit) != 0 }
+
+spec fn are_flips_exact(counts: BitCounts, steps: [Step], bit: Int) -> Bool {
+  counts.rises == steps.count(step => step.move(bit) == 1)
+    and counts.falls == steps.count(step => step.move(bit) == -1)
+}
+
+// The next more significant bit. After the top of a byte, a big-endian number goes on at the bottom
+// of the byte before.
+spec fn neighbor_above(bit: Int, order: ByteOrder) -> Int {
+  if order is :big_endian and bit.floor_mod(8) == 7 { bit - 15 } else { bit + 1 }
+}
+
+// There are counts exactly if the upper bit is in the frame.
+spec fn is_pair_exact(
+  found: PairCounts?,
+  steps: [Step],
+  size: Int,
+  lower: Int,
+  upper: Int,
+) -> Bool {
+  pair = found else return not (0 <= upper < 8 * size)
+  0 <= upper < 8 * size
+    and pair.with_rise == steps.count(step => step.move(lower) == 1 and step.flipped(upper))
+    and pair.with_fall == steps.count(step => step.move(lower) == -1 and step.flipped(upper))
+    and pair.same_way
+      == steps.count(step => step.flipped(lower) and step.move(upper) == step.move(lower))
 }
 
 spec fn never_changed(frames: [List<u8>], bit: Int) -> Bool {
