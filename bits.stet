@@ -21,6 +21,11 @@ pub fn is_set(frame: [u8], bit: Int) -> Bool {
   ((frame[bit >> 3] >> (bit & 7)) & 1) == 1
 }
 
+// What the laws mean by a bit of a frame. It's kept apart from `is_set`, which they judge.
+pub spec fn bit_of(frame: [u8], bit: Int) -> Int {
+  if 0 <= bit < 8 * frame.size { Int((frame[bit / 8] >> (bit % 8)) & 1) } else { 0 }
+}
+
 // A bit's place when the whole frame is read as one number in the given order, so that the next
 // more significant bit has the next rank. Big-endian ranks count down from the first byte, and go
 // below zero. Applying this to a rank gives the bit back.

@@ -20,6 +20,7 @@ pub fn field_from(
   require low_bit < profile.bits.size, low_bit % 8 + room >= 8
 
   claim result.low_bit == low_bit and result.width <= room and is_honest(result, profile)
+  claim has_right_number(result, profile)
   claim if result.byte_order is some(own) { own == order } else { low_bit % 8 + result.width <= 8 }
 
   if profile.is_constant(low_bit) { return constant_from(profile, low_bit) }
@@ -34,10 +35,12 @@ fn constant_from(profile: Profile, low_bit: Size) -> Field {
   require low_bit < profile.bits.size, profile.is_constant(low_bit)
 
   claim result.low_bit == low_bit and result.byte_order is none and low_bit % 8 + result.width <= 8
-  claim is_honest(result, profile)
+  claim is_honest(result, profile) and has_right_number(result, profile)
 
   var width = 0, value: u8 = 0
   while low_bit % 8 + width < 8 and profile.is_constant(low_bit + width) {
+    invariant value == ever_set(profile, low_bit, width)
+
     if profile.bits[low_bit + width].sets > 0 { value |= 1 << width }
     width += 1
   }
@@ -111,6 +114,24 @@ pub spec fn is_honest(field: Field, profile: Profile) -> Bool {
   every bit in 0..profile.bits.size {
     if field.covers(bit) { profile.is_constant(bit) == (field.kind is :constant(_)) }
   }
+}
+
+// Whether the number in a field's kind is the one that the tallies give.
+pub spec fn has_right_number(field: Field, profile: Profile) -> Bool {
+  match field.kind {
+    :constant(value) =>
+      field.byte_order is none and value == ever_set(profile, field.low_bit, field.width)
+    else => true
+  }
+}
+
+// The number whose digits say which of `count` bits have ever been set.
+pub spec fn ever_set(profile: Profile, low_bit: Int, count: Int) -> Int {
+  claim if count >= 0 { 0 <= result < 1 << count }
+
+  if count <= 0 { return 0 }
+  was_set = profile.bits.get(low_bit + count - 1) is some(counts) and counts.sets > 0
+  ever_set(profile, low_bit, count - 1) + if was_set { 1 << (count - 1) } else { 0 }
 }
 
 spec fn is_changing(profile: Profile, bit: Int) -> Bool {

@@ -1,5 +1,5 @@
 // One field of a proposed layout.
-import ./bits { ByteOrder, bit_above, is_set, rank }
+import ./bits { ByteOrder, bit_above, bit_of, is_set, rank }
 
 // A field's value has to fit in a 64-bit number.
 pub const max_width = 64
@@ -69,7 +69,7 @@ internal fn Field.bits_text(self) -> Text {
 
 // The field's bits, least significant first.
 pub fn Field.bits(self) -> List<Int> {
-  claim result.size == @width
+  claim result.size == @width and every place, bit in result { bit == @bit_at(place) }
   claim every bit: Int { result.has(bit) == @covers(bit) }
 
   bits = List.filled_by(@width, place => @bit(place))
@@ -83,8 +83,19 @@ pub fn Field.bits(self) -> List<Int> {
 
 // The field's value in a frame. Returns none if the frame is too short to hold the field.
 pub fn Field.read(self, frame: [u8]) -> i128? {
+  claim never panics
+  claim (result is not none) == @fits(frame.size)
+  claim if result is some(number) {
+    is_negative = @kind is :measured(:signed) and bit_of(frame, @bit_at(@width - 1)) == 1
+    number == @value_in(frame) - if is_negative { 1 << @width } else { 0 }
+  }
+
   var value: i128 = 0
   for place in reverse 0..@width {
+    invariant 0 <= value < 1 << (@width - place)
+    invariant (value << place) + @low_value(frame, place) == @value_in(frame)
+    invariant every done in place..@width { 0 <= @bit_at(done) < 8 * frame.size }
+
     bit = @bit(place)
     if not (0 <= bit < 8 * frame.size) { return none }
     value = 2 * value + Int(is_set(frame, bit))
@@ -115,4 +126,30 @@ pub spec fn Field.covers(self, bit: Int) -> Bool {
       0 <= bit.floor_mod(8) - @low_bit % 8 + 8 * (@low_bit / 8 - bit.floor_div(8)) < @width
     else => 0 <= bit - @low_bit < @width
   }
+}
+
+// The field's bit that's worth 2 to the power of `place`.
+pub spec fn Field.bit_at(self, place: Int) -> Int {
+  offset = @low_bit % 8 + place
+  match @byte_order {
+    :big_endian => 8 * (@low_bit / 8 - offset.floor_div(8)) + offset.floor_mod(8)
+    else => @low_bit + place
+  }
+}
+
+// Whether the field lies inside frames of this many bytes.
+pub spec fn Field.fits(self, size: Int) -> Bool {
+  every place in 0..@width { 0 <= @bit_at(place) < 8 * size }
+}
+
+// The field's bits in a frame, as an unsigned number.
+pub spec fn Field.value_in(self, frame: [u8]) -> Int { @low_value(frame, @width) }
+
+// The same, for just the lowest `count` of its bits.
+pub spec fn Field.low_value(self, frame: [u8], count: Int) -> Int {
+  claim if count >= 0 { 0 <= result < 1 << count }
+
+  if count <= 0 { return 0 }
+  @low_value(frame, count - 1)
+    + if bit_of(frame, @bit_at(count - 1)) == 1 { 1 << (count - 1) } else { 0 }
 }

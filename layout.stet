@@ -2,7 +2,7 @@
 import unicode
 import ./bits { ByteOrder, FrameSize, rank }
 import ./byte_orders { byte_orders }
-import ./classify { field_from, is_honest }
+import ./classify { field_from, has_right_number, is_honest }
 import ./field { Field }
 import ./mirrors { Mirror }
 import ./pattern { Pattern, patterns_of }
@@ -22,6 +22,9 @@ pub type Layout {
   claim every bit: Int {
     @fields.count(field => field.covers(bit)) == Int(0 <= bit < 8 * @frame_size)
   }
+
+  // So each can be read from any frame of the right size.
+  claim every field in @fields { field.fits(@frame_size) }
 
 // A table of the fields, and then the mirrors between fields. Those within one, such as its sign
 // bits, are left out.
@@ -62,7 +65,9 @@ pub fn Layout.propose(profile: Profile) -> Layout fails NoFrames {
   claim if succeeds { result.mirrors == profile.mirrors() }
   claim if succeeds { result.patterns == patterns_of(profile, result.fields) }
   claim if succeeds {
-    every field in result.fields { is_honest(field, profile) }
+    every field in result.fields {
+      is_honest(field, profile) and has_right_number(field, profile)
+    }
   }
 
   if profile.frame_count == 0 { fail NoFrames {} }
@@ -95,7 +100,11 @@ pub fn Layout.byte_order(self) -> ByteOrder? {
 fn divide(profile: Profile, start: Size, end: Size, order: ByteOrder) -> List<Field> {
   require start < end <= profile.frame_size
 
-  claim every field in result { is_honest(field, profile) }
+  claim every field in result { field.fits(profile.frame_size) }
+  claim every field in result {
+    is_honest(field, profile) and has_right_number(field, profile)
+  }
+
   claim every bit: Int {
     result.count(field => field.covers(bit)) == Int(8 * start <= bit < 8 * end)
   }

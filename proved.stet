@@ -1,6 +1,8 @@
 // The laws about whole streams. This file is only here for its proofs, and the package's users
 // can't import it.
-import ./bits { ByteOrder, FrameSize }
+import ./bits { ByteOrder, FrameSize, bit_of }
+import ./classify { ever_set }
+import ./field { Field }
 import ./layout { Layout }
 import ./mirrors { Mirror }
 import ./monitor { Monitor }
@@ -101,6 +103,15 @@ pub fn layout_of(size: FrameSize, events: [Event]) -> Layout {
     }
   }
 
+  // A constant field's value is what it held in every frame.
+  claim if succeeds {
+    every field in result.fields {
+      every frame in frames {
+        if field.kind is :constant(value) { field.value_in(frame) == value }
+      }
+    }
+  }
+
   // A bit is marked as a copy or an inverse only if it was one in every frame, and isn't constant.
   claim if succeeds {
     every mirror in result.mirrors {
@@ -142,7 +153,33 @@ pub fn layout_of(size: FrameSize, events: [Event]) -> Layout {
     }
   }
 
-  Layout.propose(profile)
+  layout = Layout.propose(profile)
+
+  // Without this step, the search for the constants' patterns is slow.
+  prove every bit in 0..8 * size {
+    if never_changed(frames, bit) {
+      layout.patterns.has(:constant(ConstantBit { bit, is_set: profile.bits[bit].sets > 0 }))
+    }
+  }
+
+  prove every field in layout.fields {
+    every frame in frames {
+      if field.kind is :constant(value) { field.value_in(frame) == value }
+    }
+  } by {
+    if field.kind is :constant(_) { constant_is_read(profile, field, frame, field.width) }
+  }
+
+  layout
+}
+
+proof fn constant_is_read(profile: Profile, field: Field, frame: [u8], count: Int) {
+  require field.byte_order is none
+  require every bit in field.low_bit..field.low_bit + count {
+    bit < profile.bits.size and (profile.bits[bit].sets > 0) == (bit_of(frame, bit) == 1)
+  }
+
+  claim field.low_value(frame, count) == ever_set(profile, field.low_bit, count)
 }
 
 // The constants and mirrors that a monitor checks held in every frame that was profiled.
@@ -168,10 +205,6 @@ pub fn check_frame(edit monitor: Monitor, frame: [u8]) -> List<Pattern> {
 }
 
 // The laws are written in terms of these definitions, which share nothing with the package's code.
-
-spec fn bit_of(frame: [u8], bit: Int) -> Int {
-  if 0 <= bit < 8 * frame.size { Int((frame[bit / 8] >> (bit % 8)) & 1) } else { 0 }
-}
 
 // The frames that have the right size.
 spec fn frames_in(size: Int, events: [Event]) -> [List<u8>] {
