@@ -25,6 +25,7 @@ pub type Layout {
 
   // So each can be read from any frame of the right size.
   claim every field in @fields { field.fits(@frame_size) }
+  claim every pattern in @patterns { pattern.fits(@frame_size) }
 
 // A table of the fields, and then the mirrors between fields. Those within one, such as its sign
 // bits, are left out.

@@ -10,6 +10,7 @@ pub type Monitor {
   // The frame that counters will be measured from. It's none at the start and after a break.
   pub readonly previous: List<u8>?,
 }
+  claim every pattern in @patterns { pattern.fits(@frame_size) }
   claim if @previous is some(frame) { frame.size == @frame_size }
 
 // The monitor's first frame is taken to follow a break.
@@ -22,6 +23,7 @@ pub fn Monitor.new(layout: Layout) -> Monitor {
 
 // Returns the patterns that the next frame breaks. They stay in force for the frames after it.
 pub fn Monitor.check(edit self, frame: [u8]) -> List<Pattern> fails WrongSize {
+  claim never panics
   claim fails == (frame.size != @frame_size)
   claim if fails { identical(self, old self) }
   claim if succeeds {

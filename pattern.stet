@@ -72,6 +72,10 @@ fn steady_counter(field: Field) -> SteadyCounter? {
 // `previous` is none if the frame comes first or follows a break, and a counter may then be
 // anywhere.
 internal fn Pattern.is_broken_by(self, previous: List<u8>?, frame: [u8]) -> Bool {
+  proved require @fits(frame.size), previous is none or previous?.size == frame.size
+
+  claim never panics
+
   match self {
     :constant(constant) => is_set(frame, constant.bit) != constant.is_set
     :mirror(mirror) =>
@@ -99,5 +103,14 @@ pub spec fn has_counter_for(patterns: [Pattern], field: Field) -> Bool {
     :counter(:some_frames(step)) =>
       patterns.has(:counter(SteadyCounter { field, step, may_hold: true }))
     else => true
+  }
+}
+
+// Whether the pattern can be checked on frames of this many bytes.
+pub spec fn Pattern.fits(self, size: Int) -> Bool {
+  match self {
+    :constant(constant) => constant.bit < 8 * size
+    :mirror(mirror) => mirror.source < mirror.bit < 8 * size
+    :counter(counter) => counter.field.fits(size) and counter.has_pace_of_field()
   }
 }

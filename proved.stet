@@ -193,11 +193,49 @@ pub fn monitor_of(size: FrameSize, events: [Event]) -> Monitor {
   Monitor.new(Layout.propose(profile_of(size, events)))
 }
 
-// A constant or a mirror is reported exactly if it doesn't hold in the frame.
+// Anything that a caller can do to a monitor. A frame may have any size.
+pub type Call = check(List<u8>) | mark_break | forget(Pattern)
+
+// What a monitor reports for a frame, after any calls.
+pub fn report_after(layout: Layout, calls: [Call], frame: [u8]) -> List<Pattern> {
+  spec size = layout.frame_size
+
+  claim never panics
+  claim fails == (frame.size != size)
+
+  // It reports just the layout's patterns that the frame breaks, unless they've been forgotten.
+  claim if succeeds {
+    every pattern: Pattern {
+      result.has(pattern)
+        == (layout.patterns.has(pattern)
+          and not calls.has(:forget(pattern))
+          and breaks(frame, pattern, last_checked(size, calls)))
+    }
+  }
+
+  var monitor = Monitor.new(layout)
+  for at, call in calls {
+    invariant monitor.frame_size == size and monitor.previous == last_checked(size, calls[..at])
+    invariant every pattern: Pattern {
+      monitor.patterns.has(pattern)
+        == (layout.patterns.has(pattern) and not calls[..at].has(:forget(pattern)))
+    }
+
+    match call {
+      :check(earlier) => _ = monitor.check(earlier) catch _ { continue }
+      :mark_break => monitor.mark_break()
+      :forget(pattern) => monitor.forget(pattern)
+    }
+  }
+
+  check_frame(edit monitor, frame)
+}
+
+// A pattern is reported exactly if the frame breaks it.
 pub fn check_frame(edit monitor: Monitor, frame: [u8]) -> List<Pattern> {
   claim if succeeds {
     every pattern in monitor.patterns {
-      pattern is :counter(_) or result.has(pattern) == not holds_in(pattern, frame)
+      result.has(pattern) == breaks(frame, pattern, old monitor.previous)
     }
   }
 
@@ -278,6 +316,28 @@ spec fn holds_in(pattern: Pattern, frame: [u8]) -> Bool {
     :constant(constant) => bit_of(frame, constant.bit) == Int(constant.is_set)
     :mirror(mirror) => is_mirrored(mirror, frame)
     :counter(_) => true
+  }
+}
+
+// A constant or a mirror says nothing about a step. A counter wraps at its width.
+spec fn holds_across(pattern: Pattern, step: Step) -> Bool {
+  :counter(counter) = pattern else return true
+  moved = counter.field.value_in(step.after) - counter.field.value_in(step.before)
+  (counter.may_hold and moved == 0)
+    or (moved - counter.step).floor_mod(1 << counter.field.width) == 0
+}
+
+spec fn breaks(frame: [u8], pattern: Pattern, previous: List<u8>?) -> Bool {
+  not holds_in(pattern, frame)
+    or (previous is some(before) and not holds_across(pattern, Step { before, after: frame }))
+}
+
+// The last frame of the right size that a monitor was given, unless a break has come since.
+spec fn last_checked(size: Int, calls: [Call]) -> List<u8>? {
+  match try calls.last() {
+    :check(frame) if frame.size == size => frame
+    :check(_) | :forget(_) => last_checked(size, calls[..calls.size - 1])
+    :mark_break => none
   }
 }
 
