@@ -2,7 +2,7 @@
 import ./bits { ByteOrder, bit_above }
 import ./field { Field, Kind, max_width }
 import ./links { Bond, Link, link_above }
-import ./pace { pace_of }
+import ./pace { is_pace_of, pace_of }
 import ./profile { Profile }
 
 // A link inside a field, and why its bits were joined.
@@ -28,7 +28,16 @@ pub fn field_from(
   joints = joints_from(profile, low_bit, order, min(room, max_width), is_packed)
   kind = number_kind(joints) else return Field { low_bit, width: 1, byte_order: none, kind: :flag }
   width = joints.size + 1
-  Field { low_bit, width, byte_order: if low_bit % 8 + width > 8 { order } else { none }, kind }
+  field = Field {
+    low_bit,
+    width,
+    byte_order: if low_bit % 8 + width > 8 { order } else { none },
+    kind,
+  }
+
+  prove every place in 0..width { field.bit_at(place) == bit_above(low_bit, place, order) }
+  prove are_links_of(joints.map(joint => joint.link), field, profile)
+  field
 }
 
 fn constant_from(profile: Profile, low_bit: Size) -> Field {
@@ -60,6 +69,14 @@ fn joints_from(
 
   claim result.size < room
   claim every place in 1..=result.size { is_changing(profile, bit_above(low_bit, place, order)) }
+  claim every place, joint in result {
+    joint.link.is_between(
+      profile,
+      bit_above(low_bit, place, order),
+      bit_above(low_bit, place + 1, order),
+      order,
+    )
+  }
 
   var joints = List<Joint>()
   while joints.size + 1 < room {
@@ -94,6 +111,9 @@ fn can_extend(joints: [Joint], bond: Bond) -> Bool {
 fn number_kind(joints: [Joint]) -> Kind? {
   require joints.size < max_width
 
+  claim result is not some(:constant(_))
+  claim if result is some(:counter(pace)) { is_pace_of(pace, joints.map(joint => joint.link)) }
+
   bottom = try joints.first()
   pace = pace_of(joints.map(joint => joint.link))
   counts = joints.count(joint => joint.bond is :count)
@@ -121,7 +141,22 @@ pub spec fn has_right_number(field: Field, profile: Profile) -> Bool {
   match field.kind {
     :constant(value) =>
       field.byte_order is none and value == ever_set(profile, field.low_bit, field.width)
-    else => true
+    :counter(pace) => any links: List<Link> {
+      are_links_of(links, field, profile) and is_pace_of(pace, links)
+    }
+    :flag | :measured(_) | :noise => true
+  }
+}
+
+// Whether the links are those between a field's bits, from its lowest up.
+pub spec fn are_links_of(links: [Link], field: Field, profile: Profile) -> Bool {
+  links.size == field.width - 1 and every place, link in links {
+    link.is_between(
+      profile,
+      field.bit_at(place),
+      field.bit_at(place + 1),
+      field.byte_order else :little_endian,
+    )
   }
 }
 

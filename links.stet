@@ -28,6 +28,9 @@ pub fn link_above(profile: Profile, bit: Int, order: ByteOrder) -> Link? {
   require 0 <= bit < profile.bits.size
 
   claim if result is not none { not profile.is_constant(bit_above(bit, 1, order)) }
+  claim if result is some(link) {
+    link.is_between(profile, bit, bit_above(bit, 1, order), order)
+  }
 
   pair = try profile.pair_above(bit, order)
   lower = profile.bits[bit]
@@ -135,4 +138,18 @@ fn log_likelihood(hits: Int, tries: Int) -> F64 {
 
 fn share(part: Int, whole: Int) -> F64 {
   if whole == 0 { 0.0 } else { F64(part) / F64(whole) }
+}
+
+// Whether these are the profile's tallies for two neighboring bits.
+pub spec fn Link.is_between(
+  self,
+  profile: Profile,
+  lower: Int,
+  upper: Int,
+  order: ByteOrder,
+) -> Bool {
+  @steps == profile.step_count
+    and profile.bits.get(lower) == @lower
+    and profile.bits.get(upper) == @upper
+    and profile.pair_above(lower, order) == @pair
 }

@@ -11,10 +11,15 @@ import ./links { Link }
 pub fn pace_of(links: [Link]) -> Pace {
   require 1 <= links.size < max_width
 
+  claim is_pace_of(result, links)
+
   moves = links[0].lower.flips()
   always_moves = moves == links[0].steps
   var step: i128 = 1, lower_digit = true
   for place, link in links {
+    invariant lower_digit == digit_at(links, place) and step == low_step(links, place + 1)
+    invariant every done in 0..place { fits_addition(links, done) }
+
     digit = link.step_digit() else return :uneven
     if digit == lower_digit {
       if link.upper_alone() != 0 { return :uneven }
@@ -31,4 +36,52 @@ pub fn pace_of(links: [Link]) -> Pace {
 
   signed_step = Int(signed(step, links.size + 1))
   if always_moves { :every_frame(signed_step) } else { :some_frames(signed_step) }
+}
+
+// Whether the tallies are those of a number that moves at this pace. proofs/counters.stet shows
+// that the number then did so in every step.
+pub spec fn is_pace_of(pace: Pace, links: [Link]) -> Bool {
+  match pace {
+    :every_frame(step) => is_step_of(step, links) and links[0].lower.flips() == links[0].steps
+    :some_frames(step) => is_step_of(step, links)
+    :uneven => true
+  }
+}
+
+// The step may be given as a negative number.
+pub spec fn is_step_of(step: Int, links: [Link]) -> Bool {
+  width = links.size + 1
+  links.size > 0
+    and (step == low_step(links, width) or step == low_step(links, width) - (1 << width))
+    and every place in 0..links.size { fits_addition(links, place) }
+}
+
+// The step's digit in a place. The lowest is 1, since the number's lowest bit flips in every move.
+pub spec fn digit_at(links: [Link], place: Int) -> Bool {
+  link = links.get(place - 1) else return true
+  link.pair.with_rise > 0 or link.pair.with_fall != link.lower.falls
+}
+
+// The number that the step's lowest `count` digits spell.
+pub spec fn low_step(links: [Link], count: Int) -> Int {
+  claim if count >= 0 { 0 <= result < 1 << count }
+
+  if count <= 0 { return 0 }
+  low_step(links, count - 1) + if digit_at(links, count - 1) { 1 << (count - 1) } else { 0 }
+}
+
+// Whether the bit above `place` flipped as often as adding the step would make it, both when the
+// bit in that place flipped and when it stayed.
+pub spec fn fits_addition(links: [Link], place: Int) -> Bool {
+  link = links.get(place) else return false
+  moves = links[0].lower.flips()
+  stays = moves - link.lower.flips()
+  digit = digit_at(links, place + 1)
+  link.pair.with_rise == (if digit { link.lower.rises } else { 0 })
+    and link.pair.with_fall == (if digit { 0 } else { link.lower.falls })
+    and if digit == digit_at(links, place) {
+      link.upper_alone() == 0
+    } else {
+      link.upper_alone() == stays and (stays <= 0 or moves == links[0].steps)
+    }
 }

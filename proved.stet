@@ -1,11 +1,15 @@
 // The laws about whole streams. This file is only here for its proofs, and the package's users
 // can't import it.
+part proofs/counters
+
 import ./bits { ByteOrder, FrameSize, bit_of }
-import ./classify { ever_set }
-import ./field { Field }
+import ./classify { are_links_of, ever_set, has_right_number }
+import ./field { Field, Pace }
 import ./layout { Layout }
+import ./links { Link }
 import ./mirrors { Mirror }
 import ./monitor { Monitor }
+import ./pace { digit_at, fits_addition, is_pace_of, is_step_of, low_step }
 import ./pattern { ConstantBit, Pattern, has_counter_for }
 import ./profile { BitCounts, PairCounts, Profile }
 
@@ -112,6 +116,15 @@ pub fn layout_of(size: FrameSize, events: [Event]) -> Layout {
     }
   }
 
+  // A counter's step held in every step of the stream.
+  claim if succeeds {
+    every field in result.fields {
+      every step in steps_in(size, events) {
+        if field.kind is :counter(pace) { keeps_pace(field, pace, step) }
+      }
+    }
+  }
+
   // A bit is marked as a copy or an inverse only if it was one in every frame, and isn't constant.
   claim if succeeds {
     every mirror in result.mirrors {
@@ -170,6 +183,14 @@ pub fn layout_of(size: FrameSize, events: [Event]) -> Layout {
     if field.kind is :constant(_) { constant_is_read(profile, field, frame, field.width) }
   }
 
+  prove every field in layout.fields {
+    every step in steps_in(size, events) {
+      if field.kind is :counter(pace) { keeps_pace(field, pace, step) }
+    }
+  } by {
+    counter_held(profile, field, steps_in(size, events))
+  }
+
   layout
 }
 
@@ -182,15 +203,22 @@ proof fn constant_is_read(profile: Profile, field: Field, frame: [u8], count: In
   claim field.low_value(frame, count) == ever_set(profile, field.low_bit, count)
 }
 
-// The constants and mirrors that a monitor checks held in every frame that was profiled.
+// Each pattern that a monitor checks held in every frame and every step that was profiled.
 pub fn monitor_of(size: FrameSize, events: [Event]) -> Monitor {
+  claim fails == frames_in(size, events).is_empty()
   claim if succeeds {
     every pattern in result.patterns {
       every frame in frames_in(size, events) { holds_in(pattern, frame) }
     }
   }
 
-  Monitor.new(Layout.propose(profile_of(size, events)))
+  claim if succeeds {
+    every pattern in result.patterns {
+      every step in steps_in(size, events) { holds_across(pattern, step) }
+    }
+  }
+
+  Monitor.new(layout_of(size, events))
 }
 
 // Anything that a caller can do to a monitor. A frame may have any size.
@@ -275,9 +303,17 @@ spec fn Step.move(self, bit: Int) -> Int { bit_of(@after, bit) - bit_of(@before,
 
 spec fn Step.flipped(self, bit: Int) -> Bool { @move(bit) != 0 }
 
+spec fn moves_in(steps: [Step], bit: Int, way: Int) -> Int {
+  steps.count(step => step.move(bit) == way)
+}
+
+// How often the upper bit flipped when the lower moved this way.
+spec fn flips_along(steps: [Step], lower: Int, way: Int, upper: Int) -> Int {
+  steps.count(step => step.move(lower) == way and step.flipped(upper))
+}
+
 spec fn are_flips_exact(counts: BitCounts, steps: [Step], bit: Int) -> Bool {
-  counts.rises == steps.count(step => step.move(bit) == 1)
-    and counts.falls == steps.count(step => step.move(bit) == -1)
+  counts.rises == moves_in(steps, bit, 1) and counts.falls == moves_in(steps, bit, -1)
 }
 
 // The next more significant bit. After the top of a byte, a big-endian number goes on at the bottom
@@ -296,8 +332,8 @@ spec fn is_pair_exact(
 ) -> Bool {
   pair = found else return not (0 <= upper < 8 * size)
   0 <= upper < 8 * size
-    and pair.with_rise == steps.count(step => step.move(lower) == 1 and step.flipped(upper))
-    and pair.with_fall == steps.count(step => step.move(lower) == -1 and step.flipped(upper))
+    and pair.with_rise == flips_along(steps, lower, 1, upper)
+    and pair.with_fall == flips_along(steps, lower, -1, upper)
     and pair.same_way
       == steps.count(step => step.flipped(lower) and step.move(upper) == step.move(lower))
 }
@@ -319,12 +355,24 @@ spec fn holds_in(pattern: Pattern, frame: [u8]) -> Bool {
   }
 }
 
-// A constant or a mirror says nothing about a step. A counter wraps at its width.
+spec fn keeps_pace(field: Field, pace: Pace, step: Step) -> Bool {
+  match pace {
+    :every_frame(size) => moves_by(field, size, step)
+    :some_frames(size) => moves_by(field, size, step) or moves_by(field, 0, step)
+    :uneven => true
+  }
+}
+
+// A field wraps at its width.
+spec fn moves_by(field: Field, amount: Int, step: Step) -> Bool {
+  (field.value_in(step.before) + amount).floor_mod(1 << field.width) == field.value_in(step.after)
+}
+
+// A constant or a mirror says nothing about a step.
 spec fn holds_across(pattern: Pattern, step: Step) -> Bool {
   :counter(counter) = pattern else return true
-  moved = counter.field.value_in(step.after) - counter.field.value_in(step.before)
-  (counter.may_hold and moved == 0)
-    or (moved - counter.step).floor_mod(1 << counter.field.width) == 0
+  moves_by(counter.field, counter.step, step)
+    or (counter.may_hold and moves_by(counter.field, 0, step))
 }
 
 spec fn breaks(frame: [u8], pattern: Pattern, previous: List<u8>?) -> Bool {
