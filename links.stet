@@ -140,7 +140,7 @@ fn share(part: Int, whole: Int) -> F64 {
   if whole == 0 { 0.0 } else { F64(part) / F64(whole) }
 }
 
-// Whether these are the profile's tallies for two neighboring bits.
+// Whether these are the profile's tallies for two neighboring bits, of which the lower has flipped.
 pub spec fn Link.is_between(
   self,
   profile: Profile,
@@ -149,6 +149,7 @@ pub spec fn Link.is_between(
   order: ByteOrder,
 ) -> Bool {
   @steps == profile.step_count
+    and @lower.flips() > 0
     and profile.bits.get(lower) == @lower
     and profile.bits.get(upper) == @upper
     and profile.pair_above(lower, order) == @pair

@@ -20,6 +20,7 @@ pub fn pace_of(links: [Link]) -> Pace {
     invariant lower_digit == digit_at(links, place) and step == low_step(links, place + 1)
     invariant every done in 0..place { fits_addition(links, done) }
 
+    prove fits_addition(links, place) or any at in 0..links.size { not fits_addition(links, at) }
     digit = link.step_digit() else return :uneven
     if digit == lower_digit {
       if link.upper_alone() != 0 { return :uneven }
@@ -43,8 +44,8 @@ pub fn pace_of(links: [Link]) -> Pace {
 pub spec fn is_pace_of(pace: Pace, links: [Link]) -> Bool {
   match pace {
     :every_frame(step) => is_step_of(step, links) and links[0].lower.flips() == links[0].steps
-    :some_frames(step) => is_step_of(step, links)
-    :uneven => true
+    :some_frames(step) => is_step_of(step, links) and links[0].lower.flips() != links[0].steps
+    :uneven => any place in 0..links.size { not fits_addition(links, place) }
   }
 }
 

@@ -2,7 +2,7 @@ import random
 import ./bits { ByteOrder }
 import ./field { Field, Kind }
 import ./links { link_above }
-import ./signals { Signal, dice, layout_of, little, pack, signal, wave, within_byte }
+import ./signals { Signal, dice, fixed, layout_of, little, pack, signal, wave, within_byte }
 import ./streams { profile_runs }
 import ./layout { Layout }
 
@@ -23,6 +23,17 @@ test "a wide counter is found in either order, between other fields" {
   expect fields.map(field => field.kind)
     == [:measured(:unsigned), :counter(:every_frame(step)), :noise]
   expect fields[1].width == 16 and fields[1].byte_order == order
+}
+
+// The step is about 0.38 of the counter's range, so that every bit moves.
+test "a large step is found at every width" {
+  order = each(ByteOrder.all)
+  width = each(9..=64)
+  step = each(1, -1) * ((0x61c8_8646_80b5_83eb >> (64 - width)) | 1)
+  frames = pack(order, [signal(width, at => step *% at), fixed(64 - width, 0)])
+  field = layout_of(frames).fields[0]
+  expect field.kind == :counter(:every_frame(step))
+  expect field.width == width and field.byte_order == order
 }
 
 test "an even step leaves constant bits below the counter" {

@@ -1,6 +1,6 @@
 // The laws about whole streams. This file is only here for its proofs, and the package's users
 // can't import it.
-part proofs/counters
+part proofs/counters, proofs/steady
 
 import ./bits { ByteOrder, FrameSize, bit_of }
 import ./classify { are_links_of, ever_set, has_right_number }
@@ -125,6 +125,11 @@ pub fn layout_of(size: FrameSize, events: [Event]) -> Layout {
     }
   }
 
+  // A counter that always moved by one amount is given a step, and isn't allowed to hold.
+  claim if succeeds {
+    every field in result.fields { is_steadiness_seen(field, steps_in(size, events)) }
+  }
+
   // A bit is marked as a copy or an inverse only if it was one in every frame, and isn't constant.
   claim if succeeds {
     every mirror in result.mirrors {
@@ -188,6 +193,10 @@ pub fn layout_of(size: FrameSize, events: [Event]) -> Layout {
       if field.kind is :counter(pace) { keeps_pace(field, pace, step) }
     }
   } by {
+    counter_held(profile, field, steps_in(size, events))
+  }
+
+  prove every field in layout.fields { is_steadiness_seen(field, steps_in(size, events)) } by {
     counter_held(profile, field, steps_in(size, events))
   }
 
@@ -360,6 +369,13 @@ spec fn keeps_pace(field: Field, pace: Pace, step: Step) -> Bool {
     :every_frame(size) => moves_by(field, size, step)
     :some_frames(size) => moves_by(field, size, step) or moves_by(field, 0, step)
     :uneven => true
+  }
+}
+
+spec fn is_steadiness_seen(field: Field, steps: [Step]) -> Bool {
+  :counter(pace) = field.kind else return true
+  pace is :every_frame(_) or every amount: Int {
+    not every step in steps { moves_by(field, amount, step) }
   }
 }
 

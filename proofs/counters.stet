@@ -25,6 +25,8 @@ proof fn counter_held(profile: Profile, field: Field, steps: [Step]) {
     if field.kind is :counter(pace) { keeps_pace(field, pace, step) }
   }
 
+  claim is_steadiness_seen(field, steps)
+
   :counter(pace) = field.kind else return
   prove every place in 0..field.width {
     field.bit_at(place + 1)
@@ -37,6 +39,18 @@ proof fn counter_held(profile: Profile, field: Field, steps: [Step]) {
     }
   } by {
     pace_held(field, pace, links, steps)
+  }
+
+  prove every links: List<Link> {
+    every amount: Int {
+      if are_links_of(links, field, profile)
+          and is_pace_of(pace, links)
+          and every step in steps { moves_by(field, amount, step) } {
+        pace is :every_frame(_)
+      }
+    }
+  } by {
+    steady_is_seen(field, pace, links, steps, amount)
   }
 }
 
@@ -158,14 +172,14 @@ proof fn adds_step(field: Field, links: [Link], step: Step, place: Int) {
   require 0 <= place <= links.size
   require every at in 0..links.size { follows_addition(field, links, step, at) }
 
-  spec gain = field.low_value(step.after, place + 1) - field.low_value(step.before, place + 1)
+  spec gained = gain(field, step, place + 1)
 
   claim if step.flipped(field.bit_at(0)) {
-    gain
+    gained
       == low_step(links, place + 1)
         - if carries_out(field, links, step, place) { 1 << (place + 1) } else { 0 }
   } else {
-    gain == 0 and not step.flipped(field.bit_at(place))
+    gained == 0 and not step.flipped(field.bit_at(place))
   }
 
   if place > 0 {
@@ -188,6 +202,7 @@ spec fn are_tallies_of(links: [Link], field: Field, steps: [Step]) -> Bool {
     lower = field.bit_at(place)
     upper = field.bit_at(place + 1)
     link.steps == steps.size
+      and link.lower.flips() > 0
       and are_flips_exact(link.lower, steps, lower)
       and are_flips_exact(link.upper, steps, upper)
       and link.pair.with_rise == flips_along(steps, lower, 1, upper)
