@@ -18,6 +18,31 @@ test "one frame can have both orders" {
   expect layout.byte_order() is none
 }
 
+test "a layout has no order if just one of its fields disagrees" {
+  odd_one = each(0..3)
+  parts = List.filled_by(3, index => {
+    pack(if index == odd_one { :little_endian } else { :big_endian }, [
+      wave(16, 0.0, 900.0, 2.0, index),
+    ])
+  })
+
+  layout = layout_of(List.filled_by(parts[0].size, at => parts.flat_map(part => part[at])))
+  expect layout.fields.map(field => field.width) == [16, 16, 16]
+  expect layout.byte_order() is none
+}
+
+test "the order is found far into a long frame" {
+  order = each(ByteOrder.all)
+  frames = pack(order, [wave(16, 0.0, 900.0, 2.0, 1)]).map(frame => List.filled(300, u8(0)) + frame)
+  field = if order is :big_endian {
+    big(2408, 16, :measured(:signed))
+  } else {
+    little(2400, 16, :measured(:signed))
+  }
+
+  expect layout_of(frames).fields.last() == field
+}
+
 // Any two of the sign bytes fit either order equally well.
 test "bytes that only hold the sign follow the rest of their number" {
   order = each(ByteOrder.all)

@@ -56,3 +56,18 @@ test "a layout prints as a table, with the mirrors between its fields" {
     bit 9 inverts bit 8
     """
 }
+
+test "a printed layout shows little-endian fields, uneven counters and copies" {
+  flag = switch(0.1, 1)
+  frames = pack(:little_endian, [signal(10, at => at % 1000), flag, fixed(4, 0), flag])
+  expect "{layout_of(frames)}" == """
+    bits   width  order   kind
+    0-9    10     little  counter, uneven
+    10     1      -       flag
+    11-14  4      -       constant 0x0
+    15     1      -       flag
+    bit 15 copies bit 10
+    """
+}
+
+expect "{NoFrames {}}" == "a layout needs at least one frame"

@@ -3,7 +3,7 @@ import ./field { Field }
 import ./mirrors { Mirror }
 import ./pattern { ConstantBit, SteadyCounter }
 import ./signals { fixed, layout_of, pack, signal, switch, within_byte }
-import ./streams { Run, bit_of, history, profile_runs, runs_of }
+import ./streams { Run, bit_of, history, profile_runs, runs_of, wide_runs, wide_size }
 
 // Byte 0 counts. In byte 1, bit 8 is a flag, bit 15 is its inverse, and the others are 0.
 fn sample_monitor(frames_per_count: Int) -> Monitor {
@@ -147,9 +147,38 @@ test "a frame is reported if it changes a constant or parts two mirrored bits" (
   expect monitor.check(frame).is_empty() == not is_novel
 }
 
+// The laws say which patterns there are, but not that each comes once, or in what order.
+test "the patterns are the constants, the mirrors and the counters, once each" (seed: Int) {
+  runs = wide_runs(seed)
+  layout = Layout.propose(profile_runs(wide_size, runs))
+  var expected = List<Pattern>()
+  for bit in 0..8 * wide_size {
+    values = Set.of(history(runs, bit))
+    if values.size == 1 {
+      expected.push(:constant(ConstantBit { bit, is_set: values.has(1) }))
+    }
+  }
+
+  for mirror in layout.mirrors { expected.push(:mirror(mirror)) }
+  for field in layout.fields {
+    :counter(pace) = field.kind else continue
+    (:every_frame(step) | :some_frames(step)) = pace else continue
+    expected.push(:counter(SteadyCounter { field, step, may_hold: pace is :some_frames(_) }))
+  }
+
+  expect layout.patterns == expected
+}
+
 test "a pattern prints as what had always held" {
   var monitor = sample_monitor(3)
   _ = monitor.check([7, 0x01])
   expect monitor.check([9, 0x04]).map(pattern => "{pattern}")
     == ["bit 10 is 0", "bit 15 inverts bit 8", "bits 0-7 step by 1 or 0"]
+}
+
+test "a pattern prints a set bit, and a step's sign" {
+  var monitor =
+    Monitor.new(layout_of(pack(:little_endian, [signal(7, at => -3 * at), fixed(1, 1)])))
+  _ = monitor.check([0x80])
+  expect monitor.check([0x03]).map(pattern => "{pattern}") == ["bit 7 is 1", "bits 0-6 step by -3"]
 }

@@ -18,7 +18,7 @@ test "a frame of the wrong size is refused, and isn't a break" {
   var profile = Profile.new(2)
   profile.add([0, 0])
   size = each(0, 1, 3)
-  expect profile.add(List.filled(size, u8(0xff))) fails WrongSize { expected: 2, .. }
+  expect profile.add(List.filled(size, u8(0xff))) fails WrongSize { expected: 2, found: size }
   profile.add([1, 0])
   expect profile.frame_count == 2 and profile.bits[0] == BitCounts { sets: 1, rises: 1 }
 }
