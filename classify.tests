@@ -20,6 +20,19 @@ test "noise ends with its byte, unless it's packed against another value" {
   ]
 }
 
+test "a value is only taken to be packed against the measured value just below it" {
+  noisy = wave(12, 2000.0, 300.0, 10.0, 100)
+  expect fields_of([dice(8, 1), wave(12, 2000.0, 1500.0, 1.0, 1), noisy])[2]
+    == little(20, 12, :measured(:unsigned))
+  expect fields_of([signal(4, at => at), noisy])[1..]
+    == [within_byte(4, 4, :noise), within_byte(8, 8, :measured(:unsigned))]
+}
+
+test "packed noise crosses one byte's end at most" {
+  fields = fields_of([wave(12, 2000.0, 1500.0, 1.0, 1), dice(12, 2), wave(8, 128.0, 50.0, 4.0, 3)])
+  expect fields[1..] == [little(12, 12, :noise), within_byte(24, 8, :measured(:unsigned))]
+}
+
 test "the top bits that a value never reached are constant" {
   expect fields_of([wave(16, 500.0, 200.0, 2.0, 1)])
     == [little(0, 10, :measured(:unsigned)), within_byte(10, 6, :constant(0))]
@@ -39,6 +52,17 @@ test "a value that crosses zero is signed, and keeps its sign bits" {
   for at, frame in frames { expect fields[0].read(frame) == value.values[at] }
 }
 
+test "noise around zero is a signed value, by its sign bits alone" {
+  noise = dice(4, 1)
+  expect fields_of([signal(8, at => noise.values[at] - 8)])
+    == [within_byte(0, 8, :measured(:signed))]
+}
+
+test "a value that wraps around, as an angle does, is unsigned" {
+  expect fields_of([wave(8, 128.0, 200.0, 1.0, each(0..5))])
+    == [within_byte(0, 8, :measured(:unsigned))]
+}
+
 test "a value that's only updated now and then keeps its noisy bits" {
   value = wave(8, 128.0, 50.0, 4.0, 1)
   expect fields_of([signal(8, at => value.values[at / 10 * 10])])
@@ -48,6 +72,18 @@ test "a value that's only updated now and then keeps its noisy bits" {
 test "flags stay apart, even in falling order of activity" {
   flags = List.filled_by(8, bit => switch(0.25 / 2.0.powi(bit) + 0.003, bit))
   expect fields_of(flags) == List.filled_by(8, bit => within_byte(bit, 1, :flag))
+}
+
+test "flags that change rarely stay apart, even if they often change together" {
+  states = List.filled_by(8, bit => dice(1, bit))
+  flags = states.map(state => signal(1, at => state.values[at / 20]))
+  expect fields_of(flags) == List.filled_by(8, bit => within_byte(bit, 1, :flag))
+}
+
+// Taking the flag in would make the counter uneven, and then it wouldn't be monitored.
+test "a flag that flipped once, along with a counter's top bit, isn't part of it" {
+  expect fields_of([signal(6, at => at), signal(1, at => Int(at >= 640)), fixed(1, 0)])[..2]
+    == [within_byte(0, 6, :counter(:every_frame(1))), within_byte(6, 1, :flag)]
 }
 
 test "a flag and its inverse are two flags" {

@@ -46,6 +46,12 @@ test "five frames are enough to show a counter" {
     == within_byte(0, 3, :counter(:every_frame(1)))
 }
 
+test "a short stream shows a step other than 1" {
+  step = each(3, 5, -3)
+  expect layout_of(List.filled_by(9, at => List.filled(1, u8.wrap(step * at) & 15))).fields[0]
+    == within_byte(0, 4, :counter(:every_frame(step)))
+}
+
 test "a counter may hold" {
   step = each(1, -1)
   expect fields_of([signal(8, at => step * (at / 7))])
@@ -65,6 +71,10 @@ test "a counter stays apart from a checksum in its byte" {
 test "a counter that starts over early is uneven" {
   (modulus, width) = each((3, 2), (10, 4), (15, 4), (24, 5), (60, 6), (100, 7), (200, 8))
   expect fields_of([signal(8, at => at % modulus)])[0] == within_byte(0, width, :counter(:uneven))
+}
+
+test "a countdown that starts over is uneven" {
+  expect fields_of([signal(8, at => 199 - at % 200)]) == [within_byte(0, 8, :counter(:uneven))]
 }
 
 test "a clock with jitter is an uneven counter" {
