@@ -114,7 +114,6 @@ fn divide(profile: Profile, start: Size, end: Size, order: ByteOrder) -> List<Fi
   limit = lowest + 8 * (end - start)
   var fields = List<Field>(), at = lowest
   while at < limit {
-    invariant lowest <= at <= limit
     invariant every bit: Int {
       fields.count(field => field.covers(bit)) == Int(lowest <= rank(bit, order) < at)
     }

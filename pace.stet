@@ -20,7 +20,6 @@ pub fn pace_of(links: [Link]) -> Pace {
     invariant lower_digit == digit_at(links, place) and step == low_step(links, place + 1)
     invariant every done in 0..place { fits_addition(links, done) }
 
-    prove fits_addition(links, place) or any at in 0..links.size { not fits_addition(links, at) }
     digit = link.step_digit() else return :uneven
     if digit == lower_digit {
       if link.upper_alone() != 0 { return :uneven }

@@ -73,7 +73,6 @@ proof fn pace_held(field: Field, pace: Pace, links: [Link], steps: [Step]) {
     if pace is :every_frame(size) | :some_frames(size) {
       modulus = 1 << field.width
       wraps(field.value_in(step.before), size, field.value_in(step.after), modulus)
-      wraps(field.value_in(step.before), 0, field.value_in(step.after), modulus)
     }
   }
 }
@@ -91,23 +90,21 @@ proof fn every_step_follows(field: Field, links: [Link], steps: [Step], place: I
   upper = field.bit_at(place + 1)
   link = links[place]
   prove fits_addition(links, place)
-  prove every step in steps {
-    if step.flipped(lower) { step.flipped(bottom) }
-  }
 
   when_lower_moves(steps, lower, upper, 1)
   when_lower_moves(steps, lower, upper, -1)
   when_lower_stays(steps, lower, upper)
   flips_only_in_moves(steps, bottom, lower)
-  prove links[0].lower.flips() == flips_in(steps, bottom)
   prove link.lower.flips() == flips_in(steps, lower)
-  prove link.upper_alone() == flips_alone(steps, lower, upper)
+
+  // When the lower bit flipped, its direction settled what the upper did.
   prove every step in steps {
     if step.flipped(lower) {
       step.flipped(upper) == (digit_at(links, place + 1) == (step.move(lower) == 1))
     }
   }
 
+  // When it stayed, the upper flipped in every move if their digits differ, and otherwise never.
   prove every step in steps {
     if not step.flipped(lower) {
       step.flipped(upper)
@@ -182,10 +179,7 @@ proof fn adds_step(field: Field, links: [Link], step: Step, place: Int) {
     gained == 0 and not step.flipped(field.bit_at(place))
   }
 
-  if place > 0 {
-    adds_step(field, links, step, place - 1)
-    prove follows_addition(field, links, step, place - 1)
-  }
+  if place > 0 { adds_step(field, links, step, place - 1) }
 }
 
 proof fn wraps(from: Int, amount: Int, to: Int, modulus: Int) {

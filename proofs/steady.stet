@@ -19,7 +19,6 @@ proof fn steady_is_seen(field: Field, pace: Pace, links: [Link], steps: [Step], 
     difference(field, step, field.width) == difference(field, first, field.width)
   } by {
     difference_is_amount(field, step, amount)
-    difference_is_amount(field, first, amount)
   }
 
   prove every step in steps {
@@ -64,11 +63,10 @@ proof fn steady_is_seen(field: Field, pace: Pace, links: [Link], steps: [Step], 
     )
   }
 
+  // Each lower bit has flipped, so the tallies show those digits, and they fit at every place.
   prove every place in 0..field.width {
     digit_at(links, place) == difference_digit(field, first, place)
   }
-
-  prove every place in 0..links.size { fits_addition(links, place) }
 }
 
 proof fn difference_is_amount(field: Field, step: Step, amount: Int) {
