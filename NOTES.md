@@ -7,7 +7,7 @@
 ## Rules that must always hold
 1. Every bit's set count and flip count is exact.
 2. No flip is counted across a declared break.
-3. Every bit of the frame is in exactly one proposed field.
+3. Every bit of the frame is in exactly one proposed field, and no field has a bit outside the frame.
 4. A bit is called constant only if it never changed.
 5. Two bits are marked as a copy or an inverse only if they were so in every frame.
 6. A frame is reported only for breaking a pattern that had always held, and every frame that breaks one of the layout's patterns is reported.
@@ -19,6 +19,8 @@
 - When several bits mirror one another, each names the lowest-numbered as its source. So a fault in that one breaks all their patterns.
 - A printed layout leaves out the mirrors within one field, such as its sign bits. They're still in `mirrors`, and the monitor checks them.
 - A refused frame isn't a break: the next frame is compared with the last one that was accepted.
+- Forgetting a pattern isn't a break either, so the next frame's counters are still checked.
+- Patterns are listed and reported once each: the constants, then the mirrors, and then the counters.
 - A monitor's first frame is taken to follow a break. After that, a counter is measured from the last frame checked, even if that one was reported.
 - A counter's step wraps at its width and is given with a sign, so a byte that gains 201 has a step of -55.
 - A counter that sometimes holds is uneven unless the tallies settle its step, which in a long stream means a step of 1 or -1.

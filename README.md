@@ -88,25 +88,52 @@ it.
 
 ## What's proved
 
-For any sequence of frames and breaks:
+For any sequence of frames and breaks, a profile's counts are right:
 
-- Every bit's set count and flip count is exact, and no flip is counted across a break.
-- A frame is refused exactly if its size is wrong, and then nothing changes.
-- Every bit of the frame is in exactly one field, and no field reaches past the end of the frame.
-- A bit is in a constant field exactly if it had the same value in every frame.
-- A bit is marked as a copy or an inverse only if it was one in every frame.
-- The constant bits and mirrors that a monitor checks held in every profiled frame, and each is
-  reported exactly when a frame breaks it.
+- Every bit's sets, rises, falls and flips are exact, and so are its counts with its neighbor in
+  either byte order. None of those counts a flip across a break.
+- A frame is refused exactly if its size is wrong, and then nothing changes. That's true of a
+  monitor too.
 
-The laws about whole streams are in [proved.stet](proved.stet).
+There's a layout whenever there's been a frame, and what it says of those frames is true:
+
+- Every bit of the frame is in exactly one field, and no field runs off either end of the frame.
+- A bit is in a constant field exactly if it had the same value in every frame, and that field's
+  value is the one that it had.
+- A bit is marked as a copy or an inverse only if it was one in every frame. Every changing bit that
+  always mirrored an earlier one is marked, with the earliest as its source.
+- A counter's step held between every two frames with no break between them. For "step 1 or 0", the
+  counter moved by one of those each time.
+- A counter that always moved by the same amount is given that step. It isn't called uneven, or
+  allowed to hold. That a field is a counter at all is a guess, which is only tested.
+- `field.read` returns the number that the field's bits spell, in two's complement if it's signed.
+  It returns none exactly if the field doesn't lie inside the frame.
+
+For any sequence of checks, breaks and forgets, a monitor reports what it should:
+
+- It starts with every constant bit, mirror and step of its layout. Each of its patterns held
+  throughout the profiled stream.
+- It reports a pattern exactly if the frame breaks it and it hasn't been forgotten. A counter is
+  measured from the last frame that was accepted, unless a break has come since.
+- None of its calls panics.
+
+The laws about whole streams are in [proved.stet](proved.stet), with the longer proofs in
+[proofs/](proofs). The rest are claims on `Layout`, `Field.read`, `Profile.add` and the monitor's
+methods.
 
 ## What's only tested
 
-- Against a model that keeps every frame: the counts of neighbors, the value of a constant field,
-  that no mirror is missed, and that the monitor leaves out no constant or mirror.
-- That a counter's step really held in every profiled frame, and that the monitor reports a counter
-  that departs from it.
-- The guesses, against made-up instruments whose layouts are known. No real capture has been tried.
+- The guesses: where a field that changes begins and ends, its byte order, its kind and its sign,
+  and `layout.byte_order()`. They're tested against made-up instruments whose layouts are known. No
+  real capture has been tried, and the tests don't pin the exact thresholds in links.stet.
+- That a counter which sometimes holds is given a step, and that a step is given with the right
+  sign. The proofs take 201 and -55 as the same step of a byte.
+- That a constant field takes in all the constant bits next to it in its byte.
+- The order of a layout's fields, mirrors and patterns, and that no mirror or pattern comes twice.
+- The printed forms, and the sizes in a `WrongSize`.
 
-Some indexes and sums are checked at run time, and aren't proved safe. A frame size below 1, or
-asking about a bit that's outside the frame, is a caller's mistake and panics.
+## What's checked at run time
+
+The laws about profiles and layouts cover the calls that return. Some of their indexes and sums are
+checked at run time, and aren't proved safe, such as a count that passes 2^56. A frame size below 1,
+or asking about a bit that's outside the frame, is a caller's mistake and panics.

@@ -279,7 +279,8 @@ pub fn check_frame(edit monitor: Monitor, frame: [u8]) -> List<Pattern> {
   monitor.check(frame)
 }
 
-// The laws are written in terms of these definitions, which share nothing with the package's code.
+// The laws are written in terms of these definitions, and of `bit_of`, `Field.covers`,
+// `Field.value_in` and `has_counter_for`. None of them calls the package's code.
 
 // The frames that have the right size.
 spec fn frames_in(size: Int, events: [Event]) -> [List<u8>] {
