@@ -5,7 +5,7 @@ import ./byte_orders { byte_orders }
 import ./classify { field_from, has_right_number, is_honest }
 import ./field { Field }
 import ./mirrors { Mirror }
-import ./pattern { Pattern, patterns_of }
+import ./pattern { Pattern, has_constants_and_steps, patterns_of }
 import ./profile { Profile }
 
 pub type Layout {
@@ -69,6 +69,15 @@ pub fn Layout.propose(profile: Profile) -> Layout fails NoFrames {
     every field in result.fields {
       is_honest(field, profile) and has_right_number(field, profile)
     }
+  }
+
+  // These follow from the claims on `patterns_of`, but the laws are quicker to prove from here.
+  claim if succeeds {
+    has_constants_and_steps(result.patterns, profile, result.fields)
+  }
+
+  claim if succeeds {
+    every mirror in result.mirrors { result.patterns.has(:mirror(mirror)) }
   }
 
   if profile.frame_count == 0 { fail NoFrames {} }

@@ -37,14 +37,8 @@ pub fn patterns_of(profile: Profile, fields: [Field]) -> List<Pattern> {
   }
 
   // None is left out.
-  claim every bit, counts in profile.bits {
-    if profile.is_constant(bit) {
-      result.has(:constant(ConstantBit { bit, is_set: counts.sets > 0 }))
-    }
-  }
-
+  claim has_constants_and_steps(result, profile, fields)
   claim every mirror in profile.mirrors() { result.has(:mirror(mirror)) }
-  claim every field in fields { has_counter_for(result, field) }
 
   var patterns = List<Pattern>()
   for bit, counts in profile.bits {
@@ -93,6 +87,21 @@ fn SteadyCounter.allows(self, before: [u8], after: [u8]) -> Bool {
 // Whether a counter's step is the one that its field's kind gives.
 pub spec fn SteadyCounter.has_pace_of_field(self) -> Bool {
   @field.kind == :counter(if @may_hold { :some_frames(@step) } else { :every_frame(@step) })
+}
+
+// Whether no constant bit or step is left out.
+pub spec fn has_constants_and_steps(
+  patterns: [Pattern],
+  profile: Profile,
+  fields: [Field],
+) -> Bool {
+  has_constants = every bit, counts in profile.bits {
+    if profile.is_constant(bit) {
+      patterns.has(:constant(ConstantBit { bit, is_set: counts.sets > 0 }))
+    }
+  }
+
+  has_constants and every field in fields { has_counter_for(patterns, field) }
 }
 
 // Whether the patterns include this field's step, if it has one.

@@ -173,13 +173,6 @@ pub fn layout_of(size: FrameSize, events: [Event]) -> Layout {
 
   layout = Layout.propose(profile)
 
-  // Without this step, the search for the constants' patterns is slow.
-  prove every bit in 0..8 * size {
-    if never_changed(frames, bit) {
-      layout.patterns.has(:constant(ConstantBit { bit, is_set: profile.bits[bit].sets > 0 }))
-    }
-  }
-
   prove every field in layout.fields {
     every frame in frames {
       if field.kind is :constant(value) { field.value_in(frame) == value }
