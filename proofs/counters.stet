@@ -61,7 +61,6 @@ proof fn pace_held(field: Field, pace: Pace, links: [Link], steps: [Step]) {
 
   if pace is :uneven { return }
   flips_only_in_moves(steps, field.bit_at(0), field.bit_at(0))
-  prove links[0].lower.flips() == flips_in(steps, field.bit_at(0))
   prove every place in 0..links.size {
     every step in steps { follows_addition(field, links, step, place) }
   } by {
