@@ -58,6 +58,10 @@ test "noise around zero is a signed value, by its sign bits alone" {
     == [within_byte(0, 8, :measured(:signed))]
 }
 
+test "a sensor at rest is one value, though its sign flips about every other frame" {
+  expect fields_of([wave(16, 0.0, 0.0, 40.0, each(0..8))]) == [little(0, 16, :measured(:signed))]
+}
+
 test "a value that wraps around, as an angle does, is unsigned" {
   expect fields_of([wave(8, 128.0, 200.0, 1.0, each(0..5))])
     == [within_byte(0, 8, :measured(:unsigned))]
