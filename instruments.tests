@@ -2,7 +2,7 @@
 import random
 import ./bits { ByteOrder }
 import ./field { Kind }
-import ./signals { Signal, dice, layout_of, pack, signal, switch, wave }
+import ./signals { Signal, dice, layout_of, pack, signal, switch, tremor, wave }
 
 // A signal, and the kind that its changing bits should be given.
 data Part { signal: Signal, kind: Kind }
@@ -52,4 +52,14 @@ test "the changing bits of each signal are one field, of the right kind and orde
       expect field.bits().all(bit => bits.has(bit))
     }
   }
+}
+
+// With much more noise, the low byte would look like a checksum.
+test "a value around zero reads back as it was sent, however often it changes sign" {
+  var rng = random.new(each(0..100))
+  value = tremor(16, 2.0 + 46.0 * rng.float(), 1.8 * rng.float() - 0.9, rng.below(1_000_000))
+  frames = pack(each(ByteOrder.all), [value])
+  fields = layout_of(frames).fields
+  expect fields.size == 1
+  for at, frame in frames { expect fields[0].read(frame) == value.values[at] }
 }

@@ -26,6 +26,16 @@ pub fn wave(width: Int, middle: F64, swing: F64, noise: F64, seed: Int) -> Signa
   })
 }
 
+// Normal noise around zero. `memory` is its correlation from one frame to the next, so near 1 it
+// drifts, and near -1 it changes sign in most frames, as a vibration does.
+pub fn tremor(width: Int, noise: F64, memory: F64, seed: Int) -> Signal {
+  var rng = random.new(seed), level = 0.0
+  signal(width, _ => {
+    level = memory * level + (1.0 - memory * memory).sqrt() * noise * rng.normal()
+    level.round().to_int() else panic("a tremor is finite")
+  })
+}
+
 pub fn switch(flip_chance: F64, seed: Int) -> Signal {
   var rng = random.new(seed), is_on = false
   signal(1, _ => {
