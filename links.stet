@@ -82,12 +82,12 @@ fn Link.is_rough_count(self) -> Bool {
 }
 
 fn Link.is_carry(self) -> Bool {
-  // A number that moves by about the upper bit's worth flips it nearly every time. Then it's the
-  // steps in which the upper bit stays that need a carry.
-  unexplained = if 2 * @upper.flips() <= @steps {
-    share(@upper_alone(), @upper.flips())
-  } else {
-    share(@lower_stays() - @upper_alone(), @steps - @upper.flips())
+  var unexplained = share(@upper_alone(), @upper.flips())
+
+  // A number that moves by about the upper bit's worth flips it nearly every time. Then it may be
+  // the steps in which the upper bit stays that need a carry.
+  if 2 * @upper.flips() > @steps {
+    unexplained = min(unexplained, share(@lower_stays() - @upper_alone(), @steps - @upper.flips()))
   }
 
   // A lower bit that nearly always flips would leave little unexplained just by chance.
