@@ -1,4 +1,6 @@
-import ./signals { Signal, dice, fixed, layout_of, little, pack, signal, switch, wave, within_byte }
+import ./signals {
+  Signal, dice, fixed, layout_of, little, pack, signal, switch, wave, with_repeats, within_byte,
+}
 
 fn fields_of(signals: [Signal]) -> List<Field> { layout_of(pack(:little_endian, signals)).fields }
 
@@ -106,9 +108,20 @@ test "a checksum isn't taken for part of the value beside it" {
 
 test "a checksum stays apart when some frames are repeated" {
   frames = pack(:little_endian, [dice(8, 1), wave(8, 128.0, 50.0, 4.0, 2)])
-  repeated = List.filled_by(frames.size, at => frames[at * 3 / 4])
-  expect layout_of(repeated).fields
+  expect layout_of(with_repeats(frames, 25)).fields
     == [within_byte(0, 8, :noise), within_byte(8, 8, :measured(:unsigned))]
+}
+
+test "a counter beside a checksum keeps its step when some frames are repeated" {
+  width = each(8, 4)
+  frames = pack(:little_endian, [dice(width, 1), signal(width, at => at)])
+  expect layout_of(with_repeats(frames, 25)).fields
+    == [within_byte(0, width, :noise), within_byte(width, width, :counter(:some_frames(1)))]
+}
+
+test "a smooth value doesn't take in a checksum when some frames are repeated" {
+  frames = pack(:little_endian, [dice(8, 1), wave(8, 128.0, 70.0, 0.0, 2)])
+  expect layout_of(with_repeats(frames, 25)).fields[0] == within_byte(0, 8, :noise)
 }
 
 test "no field is wider than 64 bits" {

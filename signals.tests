@@ -70,6 +70,12 @@ pub fn pack(order: ByteOrder, signals: [Signal]) -> List<List<u8>> {
   })
 }
 
+// What a reader gets if it asks more often than the instrument updates, so that this percentage of
+// its frames repeat the one before.
+pub fn with_repeats(frames: [List<u8>], percent: Int) -> List<List<u8>> {
+  List.filled_by(frames.size, at => frames[at * (100 - percent) / 100])
+}
+
 pub fn layout_of(frames: [List<u8>]) -> Layout {
   Layout.propose(profile_runs(frames[0].size, [copy frames]))
 }
