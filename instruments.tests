@@ -1,8 +1,8 @@
 // Proposes layouts for many random instruments, and compares each with the true one.
 import random
 import ./bits { ByteOrder }
-import ./field { Kind }
-import ./signals { Signal, dice, layout_of, pack, signal, switch, tremor, wave }
+import ./field { Field, Kind }
+import ./signals { Signal, dice, layout_of, pack, signal, switch, tremor, wave, with_repeats }
 
 // A signal, and the kind that its changing bits should be given.
 data Part { signal: Signal, kind: Kind }
@@ -30,15 +30,11 @@ fn random_parts(edit rng: random.Rng) -> List<Part> {
   }
 }
 
-test "the changing bits of each signal are one field, of the right kind and order" {
-  set_time_limit(120s)
-  var rng = random.new(each(0..20)), parts = List<Part>()
-  order = each(ByteOrder.all)
-  for _ in 0..6 { parts.append(random_parts(edit rng)) }
-  layout = layout_of(pack(order, parts.map(part => part.signal)))
-  changing = layout.fields.filter(field => field.kind is not :constant(_))
+// The changing fields that have any of a part's bits. None may have a bit of another part.
+fn fields_of_each(parts: [Part], order: ByteOrder, frames: [List<u8>]) -> List<List<Field>> {
+  changing = layout_of(frames).fields.filter(field => field.kind is not :constant(_))
   var start = 0
-  for part in parts {
+  parts.map(part => {
     bits = List.filled_by(part.signal.width, place => {
       at = start + place
       if order is :little_endian { at } else { at / 8 * 8 + 7 - at % 8 }
@@ -46,10 +42,47 @@ test "the changing bits of each signal are one field, of the right kind and orde
 
     start += part.signal.width
     fields = changing.filter(field => field.bits().any(bit => bits.has(bit)))
-    expect fields.size == Int(Set.of(part.signal.values).size > 1)
-    for field in fields {
+    for field in fields { expect field.bits().all(bit => bits.has(bit)) }
+    fields
+  })
+}
+
+test "the changing bits of each signal are one field, of the right kind and order" {
+  set_time_limit(120s)
+  var rng = random.new(each(0..20)), parts = List<Part>()
+  order = each(ByteOrder.all)
+  for _ in 0..6 { parts.append(random_parts(edit rng)) }
+  found = fields_of_each(parts, order, pack(order, parts.map(part => part.signal)))
+  for at, part in parts {
+    expect found[at].size == Int(Set.of(part.signal.values).size > 1)
+    for field in found[at] {
       expect field.kind == part.kind and (field.byte_order else order) == order
-      expect field.bits().all(bit => bits.has(bit))
+    }
+  }
+}
+
+// A checksum and a counter that share a byte, or have one each.
+fn checksum_and_counter(edit rng: random.Rng) -> List<Part> {
+  seed = rng.below(1_000_000)
+  width = if rng.chance(0.5) { 4 } else { 8 }
+  checksum = Part { signal: dice(width, seed), kind: :noise }
+  counter = Part { signal: signal(width, at => seed + at), kind: :counter(:every_frame(1)) }
+  if rng.chance(0.5) { [checksum, counter] } else { [counter, checksum] }
+}
+
+test "repeated frames join no two signals, and a counter that stepped by 1 may now hold" {
+  set_time_limit(120s)
+  var rng = random.new(each(0..30)), parts = List<Part>()
+  order = each(ByteOrder.all)
+  for _ in 0..3 {
+    parts.append(random_parts(edit rng) + checksum_and_counter(edit rng))
+  }
+
+  frames = with_repeats(pack(order, parts.map(part => part.signal)), 5 + rng.below(60))
+  found = fields_of_each(parts, order, frames)
+  for at, part in parts {
+    if part.kind == :counter(:every_frame(1)) {
+      expect found[at].map(field => field.kind) == [:counter(:some_frames(1))]
     }
   }
 }
