@@ -13,6 +13,9 @@ const min_hint = 2.0
 const busy_share = 0.3
 const max_noisy_share = 0.8
 
+// Noise follows up to this share of the flips below it. It comes near that in a vibrating value.
+const max_followed_share = 0.95
+
 // The tallies of a bit and the next more significant one. Both have flipped.
 pub data Link { steps: Size, lower: BitCounts, upper: BitCounts, pair: PairCounts }
 
@@ -95,19 +98,23 @@ fn Link.is_carry(self) -> Bool {
   unexplained <= by_chance * 2.0 / 3.0 and @flip_evidence() >= min_evidence
 }
 
-// Low in a fast-moving number, carries only tilt the odds. Noisy bits that pause at the same times
-// depend on each other too, but those flip equally often.
+// Low in a fast-moving number, carries only tilt the odds. Bits that pause at the same times depend
+// on each other too. But a step in which the upper bit flipped was no pause, and in those steps a
+// checksum below it is still a fair coin.
 fn Link.is_faint_carry(self) -> Bool {
   @is_busy()
     and @is_loose()
     and @flip_evidence() >= 2.0 * min_evidence
-    and evidence_of_difference(@lower.flips(), @steps, @upper.flips(), @steps) >= min_evidence
+    and evidence_of_bias(@pair.together(), @upper.flips()) >= min_evidence
 }
 
 fn Link.is_loose(self) -> Bool {
-  if share(@pair.together(), @lower.flips()) < busy_share { return false }
+  followed = share(@pair.together(), @lower.flips())
+  if followed < busy_share { return false }
 
-  // A bit that hardly ever stays isn't noise. It's more likely the bottom of a counter.
+  // A bit that hardly ever stays isn't noise. It's more likely the bottom of a counter. So is one
+  // that only stays in a pause, when the lower bit stays too.
+  if followed > max_followed_share { return false }
   if @is_busy() { return share(@upper.flips(), @steps) <= max_noisy_share }
 
   // The low bits of a value that's only sometimes updated aren't busy, but they do flip together.
@@ -129,6 +136,11 @@ fn evidence_of_difference(hits: Int, tries: Int, other_hits: Int, other_tries: I
   log_likelihood(hits, tries)
     + log_likelihood(other_hits, other_tries)
     - log_likelihood(hits + other_hits, tries + other_tries)
+}
+
+// How much better some other chance explains a set of tries than a fair coin does.
+fn evidence_of_bias(hits: Int, tries: Int) -> F64 {
+  log_likelihood(hits, tries) - F64(tries) * 0.5.ln()
 }
 
 fn log_likelihood(hits: Int, tries: Int) -> F64 {
