@@ -1,5 +1,6 @@
 import ./signals {
-  Signal, dice, fixed, layout_of, little, pack, signal, switch, wave, with_repeats, within_byte,
+  Signal, dice, fixed, layout_of, little, pack, signal, switch, tremor, wave, with_repeats,
+  within_byte,
 }
 
 fn fields_of(signals: [Signal]) -> List<Field> { layout_of(pack(:little_endian, signals)).fields }
@@ -62,6 +63,17 @@ test "noise around zero is a signed value, by its sign bits alone" {
 
 test "a sensor at rest is one value, though its sign flips about every other frame" {
   expect fields_of([wave(16, 0.0, 0.0, 40.0, each(0..8))]) == [little(0, 16, :measured(:signed))]
+}
+
+test "packed sensors at rest are told apart" {
+  expect fields_of([wave(12, 0.0, 0.0, 3.0, 1), wave(12, 0.0, 0.0, 3.0, 2)])
+    == [little(0, 12, :measured(:signed)), little(12, 12, :measured(:signed))]
+}
+
+test "a signed value ends at its sign bits, even under a checksum that pauses with it" {
+  frames = pack(:little_endian, [tremor(8, 10.0, 0.25, 1), dice(8, 2)])
+  expect layout_of(with_repeats(frames, 20)).fields
+    == [within_byte(0, 8, :measured(:signed)), within_byte(8, 8, :noise)]
 }
 
 test "a value that wraps around, as an angle does, is unsigned" {
