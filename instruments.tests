@@ -96,3 +96,28 @@ test "a value around zero reads back as it was sent, however often it changes si
   expect fields.size == 1
   for at, frame in frames { expect fields[0].read(frame) == value.values[at] }
 }
+
+// A value that's swinging or at rest, around zero or around the middle of its range.
+fn random_value(width: Int, edit rng: random.Rng) -> Part {
+  seed = rng.below(1_000_000)
+  half = F64(1 << (width - 1))
+  swing = if rng.chance(0.5) { 0.0 } else { half * rng.float() / 2.0 }
+  noise = 1.0 + half * rng.float() / 32.0
+  if rng.chance(0.5) {
+    Part { signal: wave(width, 0.0, swing, noise, seed), kind: :measured(:signed) }
+  } else {
+    Part { signal: wave(width, half, swing, noise, seed), kind: :measured(:unsigned) }
+  }
+}
+
+// A value's noisy bottom may still be split off at the end of a byte.
+test "packed values share no field, and each one's top bits have its kind" {
+  set_time_limit(120s)
+  var rng = random.new(each(0..30))
+  order = each(ByteOrder.all)
+  width = 10 + 2 * rng.below(3)
+  parts = List.filled_by(4, _ => random_value(width, edit rng))
+  frames = pack(order, parts.map(part => part.signal))
+  found = fields_of_each(parts, order, with_repeats(frames, each(0, 20)))
+  for at, part in parts { expect found[at].any(field => field.kind == part.kind) }
+}
