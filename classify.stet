@@ -100,10 +100,11 @@ fn can_extend(joints: [Joint], bond: Bond) -> Bool {
 
     // A number's lowest bit has no twin, so these would be two flags that mirror each other.
     :twin => not joints.is_empty()
-    :hint => joints.any(joint => joint.bond is :carry)
+    :hint => joints.any(joint => joint.bond is :carry | :faint)
 
-    // A number's noise is below the bits that count, and never above them.
-    :loose => not joints.any(joint => joint.bond is :count)
+    // A number's noise is never above its twins, which are at its top, or the bits that count.
+    :faint => not joints.any(joint => joint.bond is :twin)
+    :loose => not joints.any(joint => joint.bond is :twin | :count)
   }
 }
 
@@ -117,7 +118,7 @@ fn number_kind(joints: [Joint]) -> Kind? {
   bottom = try joints.first()
   pace = pace_of(joints.map(joint => joint.link))
   counts = joints.count(joint => joint.bond is :count)
-  carries = joints.count(joint => joint.bond is :carry)
+  carries = joints.count(joint => joint.bond is :carry | :faint)
   if pace is not :uneven or counts > carries { return :counter(pace) }
 
   measured =

@@ -23,6 +23,7 @@ pub type Bond =
   | twin   // Neither flips without the other, as in a number's sign bits.
   | count  // The upper bit flips when the lower falls and not when it rises, or the reverse.
   | carry  // The upper bit seldom flips without the lower, as in a number that moves gradually.
+  | faint  // It's loose, but a carry seems to tilt the odds.
   | hint   // It looks like a carry, but the upper bit has flipped too seldom to be sure.
   | loose  // They flip together about half the time, as in the noise at the bottom of a number.
 
@@ -46,7 +47,8 @@ pub fn link_above(profile: Profile, bit: Int, order: ByteOrder) -> Link? {
 pub fn Link.bond(self) -> Bond? {
   if @lower.flips() == @pair.together() and @upper_alone() == 0 { return :twin }
   if @is_exact_count() or @is_rough_count() { return :count }
-  if @is_carry() or @is_faint_carry() { return :carry }
+  if @is_carry() { return :carry }
+  if @is_faint_carry() { return :faint }
   if @is_loose() { return :loose }
   if @upper_alone() == 0 and @flip_evidence() >= min_hint { :hint } else { none }
 }
