@@ -1,5 +1,5 @@
 import ./field { Kind }
-import ./signals { big, fixed, layout_of, little, pack, wave, within_byte }
+import ./signals { big, dice, fixed, layout_of, little, pack, wave, within_byte }
 
 test "packed big-endian values are found" {
   seed = each(0..5)
@@ -58,6 +58,24 @@ test "a value that's sent twice isn't read backward" {
   layout = layout_of(pack(order, [value, value]))
   expect layout.fields.map(field => field.width) == [16, 16]
   expect layout.byte_order() == order
+}
+
+// After the first value, only noise crosses the end of a byte.
+test "the last bytes of a big-endian frame are big-endian too" {
+  layout = layout_of(pack(:big_endian, [
+    wave(16, 0.0, 900.0, 2.0, 1),
+    wave(12, 2000.0, 300.0, 10.0, 100),
+    wave(4, 8.0, 6.0, 0.3, 2),
+    dice(8, 3),
+  ]))
+
+  expect layout.fields[1..] == [
+    big(28, 12, :measured(:unsigned)),
+    within_byte(24, 4, :measured(:unsigned)),
+    within_byte(32, 8, :noise),
+  ]
+
+  expect layout.byte_order() == :big_endian
 }
 
 test "no order is proposed if no field spans bytes" {
