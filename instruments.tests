@@ -121,3 +121,19 @@ test "packed values share no field, and each one's top bits have its kind" {
   found = fields_of_each(parts, order, with_repeats(frames, each(0, 20)))
   for at, part in parts { expect found[at].any(field => field.kind == part.kind) }
 }
+
+test "neither order is favored, so frames with their bytes reversed have the mirror image" {
+  set_time_limit(120s)
+  var rng = random.new(each(0..40))
+  width = 10 + 2 * rng.below(3)
+  var signals = List.filled_by(4, _ => random_value(width, edit rng).signal)
+  signals.insert(4 * rng.below(2), dice(8, rng.below(1_000_000)))
+  frames = pack(:little_endian, signals)
+  last = frames[0].size - 1
+  forward = layout_of(frames).fields.map(field => (field.bits(), field.kind))
+  backward = layout_of(frames.map(frame => frame.reversed())).fields.map(field => {
+    (field.bits().map(bit => 8 * (last - bit / 8) + bit % 8), field.kind)
+  })
+
+  expect backward.sorted_by(((bits, _)) => bits[0]) == forward
+}
