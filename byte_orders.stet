@@ -24,8 +24,11 @@ pub fn byte_orders(profile: Profile) -> List<ByteOrder> {
     }
   }
 
+  // The last bytes may show no order, and then they keep that of the bytes before them.
+  deciding = scores.last_where(score => score.little_endian != score.big_endian) else Scores {}
+
   // Walk back, and change order only where the score can't have come from keeping it.
-  var orders = List.filled(scores.size, scores[scores.size - 1].better_order())
+  var orders = List.filled(scores.size, deciding.better_order())
   for byte in reverse 1..scores.size {
     order = orders[byte]
     before = scores[byte - 1]
