@@ -95,7 +95,8 @@ For any sequence of frames and breaks, a profile's counts are right:
 - A frame is refused exactly if its size is wrong, and then nothing changes. That's true of a
   monitor too.
 
-There's a layout whenever there's been a frame, and what it says of those frames is true:
+There's a layout whenever there's been a frame, and proposing it never panics. What it says of those
+frames is true:
 
 - Every bit of the frame is in exactly one field, and no field runs off either end of the frame.
 - A bit is in a constant field exactly if it had the same value in every frame, and that field's
@@ -134,6 +135,6 @@ methods.
 
 ## What's checked at run time
 
-The laws about profiles and layouts cover the calls that return. Some of their indexes and sums are
-checked at run time, and aren't proved safe, such as a count that passes 2^56. A frame size below 1,
-or asking about a bit that's outside the frame, is a caller's mistake and panics.
+The laws about profiles cover the calls that return. The sums in `profile.add` are checked at run
+time, and would panic if a count passed 2^56. Printing isn't proved free of panics either. A frame
+size below 1, or asking about a bit that's outside the frame, is a caller's mistake and panics.

@@ -61,6 +61,7 @@ NoFrames is Shown {
 
 // Proposes a layout for the frames so far. The profile can go on taking frames.
 pub fn Layout.propose(profile: Profile) -> Layout fails NoFrames {
+  claim never panics
   claim fails == (profile.frame_count == 0)
   claim if succeeds { result.frame_size == profile.frame_size }
   claim if succeeds { result.mirrors == profile.mirrors() }
