@@ -61,6 +61,16 @@ test "noise around zero is a signed value, by its sign bits alone" {
     == [within_byte(0, 8, :measured(:signed))]
 }
 
+test "a faint carry joins a very noisy byte to the rest of its value" {
+  expect fields_of([wave(16, 32_768.0, 5000.0, 80.0, each(0..5))])
+    == [little(0, 16, :measured(:unsigned))]
+}
+
+test "a faint carry shows that a noisy byte is a value" {
+  expect fields_of([wave(8, 128.0, 1000.0, 50.0, each(0..5))])
+    == [within_byte(0, 8, :measured(:unsigned))]
+}
+
 test "a sensor at rest is one value, though its sign flips about every other frame" {
   expect fields_of([wave(16, 0.0, 0.0, 40.0, each(0..8))]) == [little(0, 16, :measured(:signed))]
 }

@@ -68,6 +68,11 @@ test "a counter stays apart from a checksum in its byte" {
     == [within_byte(0, 8 - width, :noise), within_byte(8 - width, width, kind)]
 }
 
+test "a counter that often skips stays apart from a checksum under it" {
+  expect fields_of([dice(4, 1), signal(4, at => at + at / 10)])
+    == [within_byte(0, 4, :noise), within_byte(4, 4, :counter(:uneven))]
+}
+
 test "a counter that starts over early is uneven" {
   (modulus, width) = each((3, 2), (10, 4), (15, 4), (24, 5), (60, 6), (100, 7), (200, 8))
   expect fields_of([signal(8, at => at % modulus)])[0] == within_byte(0, width, :counter(:uneven))
