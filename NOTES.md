@@ -3,6 +3,9 @@
 ## Open questions about the spec
 - **Is a bit constant if it differs only across a break?** We say no. It has no flips, but it did change, so it's proposed as a flag.
 - **Does a pattern still count once a frame has broken it?** We say yes, so that a second fault isn't hidden by the first. The caller can tell the monitor to forget it.
+- **Which patterns should a monitor check?** We check constants, mirrors and fixed steps. So nothing is reported when a bit that toggled in every frame stops, or when a counter jumps that starts over at 100, or that steps by 5 or 0. Each would need a new kind of pattern or more tallies.
+- **When mirrors are forgotten, should their bits still be checked against each other?** We say no. If bits 4 and 7 both mirror bit 0, and both patterns are forgotten, nothing checks 7 against 4, though that always held too. The alternative is for `forget` to add that pattern.
+- **Is a value signed if its top bits only ever flip together?** We say yes. So an unsigned 3839 with a few dropouts to 0 is read as -257, since its tallies are those of a 12-bit signed value. The alternative is to call a field unsigned if constant zeros lie above it, which would misread signed values that are padded with zeros.
 
 ## Rules that must always hold
 1. Every bit's set count and flip count is exact.
@@ -14,6 +17,7 @@
 7. A frame of the wrong size is refused, and changes nothing.
 
 ## Other rules
+- Bytes that show no order take that of a neighbor that does.
 - Fields are listed in the order of their lowest-numbered bits.
 - Constant bits aren't listed as mirrors of one another.
 - When several bits mirror one another, each names the lowest-numbered as its source. So a fault in that one breaks all their patterns.

@@ -80,11 +80,16 @@ other kinds are guesses, which need some hundreds of frames in which the instrum
   reached 1000 has 10 bits, and one that steps by 10 is a constant bit under a step of 5.
 - A value that only rose looks like a counter, and a byte of a value that's all noise looks like a
   checksum.
+- An unsigned value that drops to 0, as at start-up, can look signed, and `field.read` then gives
+  negative numbers. If a signed field has constant zeros just above it, try it as unsigned too.
+- A value that only jitters around one level, or jumps between a few, may be split in two or more.
+- If about 40% or more of the frames repeat the one before, a checksum looks like separate flags.
 - Floats, BCD, Gray codes and text aren't recognized, and a field has at most 64 bits.
 
 The monitor checks three kinds of pattern: constant bits, mirrors, and counters that have a step.
 When a counter first reaches a bit that had been constant, that's reported too, until you `forget`
-it.
+it. It doesn't check an uneven counter, such as one that starts over at 100, or that a flag keeps
+toggling.
 
 ## What's proved
 
