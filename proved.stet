@@ -223,6 +223,20 @@ pub fn monitor_of(size: FrameSize, events: [Event]) -> Monitor {
   Monitor.new(layout_of(size, events))
 }
 
+// What a new monitor reports when an instrument hangs, and sends the same frame again.
+pub fn report_of_hang(size: FrameSize, events: [Event], frame: [u8]) -> List<Pattern> {
+  claim fails == (frames_in(size, events).is_empty() or frame.size != size)
+
+  // If any bit had always flipped, the hang is noticed, whatever that bit was taken for.
+  claim every bit in 0..8 * size {
+    if succeeds and always_flipped(steps_in(size, events), bit) { not result.is_empty() }
+  }
+
+  var monitor = Monitor.new(layout_of(size, events))
+  _ = monitor.check(frame)
+  check_frame(edit monitor, frame)
+}
+
 // Anything that a caller can do to a monitor. A frame may have any size.
 pub type Call = check(List<u8>) | mark_break | forget(Pattern)
 
@@ -343,6 +357,10 @@ spec fn is_pair_exact(
 
 spec fn never_changed(frames: [List<u8>], bit: Int) -> Bool {
   every frame in frames { bit_of(frame, bit) == bit_of(frames[0], bit) }
+}
+
+spec fn always_flipped(steps: [Step], bit: Int) -> Bool {
+  not steps.is_empty() and every step in steps { step.flipped(bit) }
 }
 
 spec fn always_mirrored(frames: [List<u8>], size: Int, mirror: Mirror) -> Bool {

@@ -3,7 +3,7 @@ import ./layout { Layout }
 import ./monitor { Monitor }
 import ./pattern { Pattern }
 import ./signals { layout_of, within_byte }
-import ./streams { profile_runs }
+import ./streams { Run, moves, profile_runs, runs_of }
 
 fn heartbeat_layout() -> Layout { layout_of(List.filled_by(1000, n => [0xa5, u8(n % 2)])) }
 
@@ -79,4 +79,42 @@ test "toggling bits are reported last, and each of two that mirror one another h
     ["bit 0 toggles", "bit 2 toggles"],
     ["bit 7 is 0", "bit 2 inverts bit 0", "bit 0 toggles"],
   ]
+}
+
+// The bits that flipped between every two neighboring frames of a run, if there were any.
+fn toggling_bits(size: Int, runs: [Run]) -> List<Int> {
+  List.filled_by(8 * size, bit => bit).filter(bit => {
+    seen = moves(runs, bit)
+    not seen.is_empty() and not seen.has(0)
+  })
+}
+
+// Replays each step with one bit stuck, and everything else as it should be.
+fn expect_stuck_bits_reported(size: Int, runs: [Run]) {
+  bits = toggling_bits(size, runs)
+  if bits.is_empty() { return }
+  layout = Layout.propose(profile_runs(size, runs))
+  for bit in bits {
+    for run in runs {
+      for at in 1..run.size {
+        var stuck = copy run[at]
+        stuck[bit / 8] ^= 1 << (bit % 8)
+        expect not reports(layout, [run[at - 1], stuck])[1].is_empty()
+      }
+    }
+  }
+}
+
+test "any bit that had always flipped is reported when it sticks" (arrays: List<List<[u8; 3]>>) {
+  expect_stuck_bits_reported(3, runs_of(arrays))
+}
+
+// Short streams put such a bit in fields of every kind, and at the top of counters.
+test "a bit that sticks is reported in any stream of five three-bit frames" {
+  set_time_limit(120s)
+  for digits in 0..8.pow(5) {
+    frames = List.filled_by(5, at => List.filled(1, u8(digits / 8.pow(at) % 8)))
+    expect_stuck_bits_reported(1, [frames])
+    expect_stuck_bits_reported(1, [copy frames[..2], copy frames[2..]])
+  }
 }
