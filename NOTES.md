@@ -3,7 +3,7 @@
 ## Open questions about the spec
 - **Is a bit constant if it differs only across a break?** We say no. It has no flips, but it did change, so it's proposed as a flag.
 - **Does a pattern still count once a frame has broken it?** We say yes, so that a second fault isn't hidden by the first. The caller can tell the monitor to forget it.
-- **Which patterns should a monitor check?** We check constants, mirrors and fixed steps. So nothing is reported when a bit that toggled in every frame stops, or when a counter jumps that starts over at 100, or that steps by 5 or 0. Each would need a new kind of pattern or more tallies.
+- **Which patterns should a monitor check?** We check constants, mirrors, fixed steps and bits that toggle. So no step is checked when a counter jumps that starts over at 100, or that steps by 5 or 0. Each would need a new kind of pattern or more tallies.
 - **When mirrors are forgotten, should their bits still be checked against each other?** We say no. If bits 4 and 7 both mirror bit 0, and both patterns are forgotten, nothing checks 7 against 4, though that always held too. The alternative is for `forget` to add that pattern.
 - **Is a value signed if its top bits only ever flip together?** We say yes. So an unsigned 3839 with a few dropouts to 0 is read as -257, since its tallies are those of a 12-bit signed value. The alternative is to call a field unsigned if constant zeros lie above it, which would misread signed values that are padded with zeros.
 
@@ -15,6 +15,9 @@
 5. Two bits are marked as a copy or an inverse only if they were so in every frame.
 6. A frame is reported only for breaking a pattern that had always held, and every frame that breaks one of the layout's patterns is reported.
 7. A frame of the wrong size is refused, and changes nothing.
+8. A bit is said to toggle only if it flipped between every two neighboring frames with no break between them.
+9. Every bit that toggled is watched, by its own pattern or by its counter's step.
+10. No frame is reported for failing to flip a bit across a break.
 
 ## Other rules
 - Bytes that show no order take that of a neighbor that does.
@@ -22,10 +25,11 @@
 - Constant bits aren't listed as mirrors of one another.
 - When several bits mirror one another, each names the lowest-numbered as its source. So a fault in that one breaks all their patterns.
 - A printed layout leaves out the mirrors within one field, such as its sign bits. They're still in `mirrors`, and the monitor checks them.
+- A printed layout gives each toggling pattern a line, such as `bit 8 toggles`, after the mirrors.
 - A refused frame isn't a break: the next frame is compared with the last one that was accepted.
-- Forgetting a pattern isn't a break either, so the next frame's counters are still checked.
-- Patterns are listed and reported once each: the constants, then the mirrors, and then the counters.
-- A monitor's first frame is taken to follow a break. After that, a counter is measured from the last frame checked, even if that one was reported.
+- Forgetting a pattern isn't a break either, so the next frame's counters and toggling bits are still checked.
+- Patterns are listed and reported once each: the constants, the mirrors, the counters, and then the toggling bits, lowest first.
+- A monitor's first frame is taken to follow a break. After that, a counter or a toggling bit is compared with the last frame accepted, even if that one was reported.
 - A counter's step wraps at its width and is given with a sign, so a byte that gains 201 has a step of -55.
 - A counter that sometimes holds is uneven unless the tallies settle its step, which in a long stream means a step of 1 or -1.
 - Neighboring bits that change rarely and show no carry are separate flags, even if they often change together.

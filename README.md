@@ -57,7 +57,7 @@ Bit 0 is the least significant bit of the first byte, and bit 8 is that of the s
 | `field.bits()`, `field.read(frame)` | A field's bits, least significant first, and its value in a frame. |
 | `Monitor.new(layout)` | Starts checking frames against the layout's patterns. |
 | `monitor.check(frame)` | Returns the patterns that the next frame breaks, or fails with `WrongSize`. |
-| `monitor.mark_break()` | Lets the next frame's counters be anywhere. |
+| `monitor.mark_break()` | Lets the next frame's counters and toggling bits be anywhere. |
 | `monitor.forget(pattern)` | Stops checking a pattern that turned out to be an accident. |
 
 A profile keeps no history. It takes about 500 bytes for each byte of a frame, however long the
@@ -73,8 +73,13 @@ stream is, and counted about 30 MB of frames a second when it was timed.
 | `measured` | A number that tends to stay near its last value. It's `signed` if it was seen to cross zero. |
 | `noise` | Bits that flip like tossed coins, such as a checksum. |
 
-Counts, constants, mirrors and steps are facts about your frames. Boundaries, byte orders and the
-other kinds are guesses, which need some hundreds of frames in which the instrument is doing things.
+A bit *toggles*, as a heartbeat does, if it flipped between every two neighboring frames with no
+break between them, and there was at least one such pair. It gets a pattern, such as
+`bit 8 toggles`, unless it lies in a counter that has a step, whose own pattern covers it.
+
+Counts, constants, mirrors, steps and toggles are facts about your frames. Boundaries, byte orders
+and the other kinds are guesses, which need some hundreds of frames in which the instrument is doing
+things.
 
 - A number's bits that never changed are proposed as constants. So a 16-bit counter that has only
   reached 1000 has 10 bits, and one that steps by 10 is a constant bit under a step of 5.
@@ -86,10 +91,10 @@ other kinds are guesses, which need some hundreds of frames in which the instrum
 - If about 40% or more of the frames repeat the one before, a checksum looks like separate flags.
 - Floats, BCD, Gray codes and text aren't recognized, and a field has at most 64 bits.
 
-The monitor checks three kinds of pattern: constant bits, mirrors, and counters that have a step.
-When a counter first reaches a bit that had been constant, that's reported too, until you `forget`
-it. It doesn't check an uneven counter, such as one that starts over at 100, or that a flag keeps
-toggling.
+The monitor checks four kinds of pattern: constant bits, mirrors, counters that have a step, and
+bits that toggle. When a counter first reaches a bit that had been constant, that's reported too,
+until you `forget` it. It doesn't check the step of an uneven counter, such as one that starts over
+at 100, or that steps by 5 or 0. A bit of one that toggles is still checked.
 
 ## What's proved
 
@@ -112,15 +117,19 @@ frames is true:
   counter moved by one of those each time.
 - A counter that always moved by the same amount is given that step. It isn't called uneven, or
   allowed to hold. That a field is a counter at all is a guess, which is only tested.
+- A bit has a toggling pattern exactly if it toggled and isn't in a counter that has a step.
 - `field.read` returns the number that the field's bits spell, in two's complement if it's signed.
   It returns none exactly if the field doesn't lie inside the frame.
 
 For any sequence of checks, breaks and forgets, a monitor reports what it should:
 
-- It starts with every constant bit, mirror and step of its layout. Each of its patterns held
-  throughout the profiled stream.
-- It reports a pattern exactly if the frame breaks it and it hasn't been forgotten. A counter is
-  measured from the last frame that was accepted, unless a break has come since.
+- It starts with every constant bit, mirror, step and toggling pattern of its layout. Each of its
+  patterns held throughout the profiled stream.
+- It reports a pattern exactly if the frame breaks it and it hasn't been forgotten. A counter or a
+  toggling bit is compared with the last frame that was accepted, unless a break has come since.
+- No toggling pattern is reported for the first frame, or the first after a break.
+- If any bit toggled, even in a counter, a new monitor that's given the same frame twice reports the
+  second.
 - None of its calls panics.
 
 The laws about whole streams are in [proved.stet](proved.stet), with the longer proofs in

@@ -32,3 +32,4 @@ pub type Monitor = monitor.Monitor
 pub type Pattern = pattern.Pattern
 pub type ConstantBit = pattern.ConstantBit
 pub type SteadyCounter = pattern.SteadyCounter
+pub type TogglingBit = pattern.TogglingBit

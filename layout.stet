@@ -5,7 +5,7 @@ import ./byte_orders { byte_orders }
 import ./classify { field_from, has_right_number, is_honest }
 import ./field { Field }
 import ./mirrors { Mirror }
-import ./pattern { Pattern, has_constants_and_steps, patterns_of }
+import ./pattern { Pattern, has_constants_and_steps, has_toggles, patterns_of }
 import ./profile { Profile }
 
 pub type Layout {
@@ -27,8 +27,8 @@ pub type Layout {
   claim every field in @fields { field.fits(@frame_size) }
   claim every pattern in @patterns { pattern.fits(@frame_size) }
 
-// A table of the fields, and then the mirrors between fields. Those within one, such as its sign
-// bits, are left out.
+// A table of the fields, then the mirrors, and then the toggling bits. The mirrors within one
+// field, such as its sign bits, are left out.
 Layout is Shown {
   fn text(self) -> Text {
     var rows: List<List<Text>> = [["bits", "width", "order", "kind"]]
@@ -47,6 +47,10 @@ Layout is Shown {
     var text: Text = unicode.format_table(rows, []).trim_end()
     for mirror in @mirrors {
       if field_at[mirror.bit] != field_at[mirror.source] { text.add("\n{mirror}") }
+    }
+
+    for pattern in @patterns {
+      if pattern is :toggle(_) { text.add("\n{pattern}") }
     }
 
     text
@@ -80,6 +84,8 @@ pub fn Layout.propose(profile: Profile) -> Layout fails NoFrames {
   claim if succeeds {
     every mirror in result.mirrors { result.patterns.has(:mirror(mirror)) }
   }
+
+  claim if succeeds { has_toggles(result.patterns, profile, result.fields) }
 
   if profile.frame_count == 0 { fail NoFrames {} }
   orders = byte_orders(profile)

@@ -57,7 +57,7 @@ test "a layout prints as a table, with the mirrors between its fields" {
     """
 }
 
-test "a printed layout shows little-endian fields, uneven counters and copies" {
+test "a printed layout shows little-endian fields, uneven counters, copies and toggles" {
   flag = switch(0.1, 1)
   frames = pack(:little_endian, [signal(10, at => at % 1000), flag, fixed(4, 0), flag])
   expect "{layout_of(frames)}" == """
@@ -67,6 +67,7 @@ test "a printed layout shows little-endian fields, uneven counters and copies" {
     11-14  4      -       constant 0x0
     15     1      -       flag
     bit 15 copies bit 10
+    bit 0 toggles
     """
 }
 

@@ -7,7 +7,7 @@ pub type Monitor {
   pub readonly frame_size: FrameSize,
   pub readonly patterns: List<Pattern>,
 
-  // The frame that counters will be measured from. It's none at the start and after a break.
+  // The frame that the next one will be compared with. It's none at the start and after a break.
   pub readonly previous: List<u8>?,
 }
   claim every pattern in @patterns { pattern.fits(@frame_size) }
@@ -37,7 +37,8 @@ pub fn Monitor.check(edit self, frame: [u8]) -> List<Pattern> fails WrongSize {
   broken
 }
 
-// Declares that the next frame doesn't follow the last one, so its counters may be anywhere.
+// Declares that the next frame doesn't follow the last one, so its counters and toggling bits may
+// be anywhere.
 pub fn Monitor.mark_break(edit self) {
   claim identical(self, Monitor { ..old self, previous: none })
 
@@ -49,7 +50,7 @@ pub fn Monitor.mark_break(edit self) {
 pub fn Monitor.forget(edit self, pattern: Pattern) {
   claim @patterns == (old @patterns).filter(other => other != pattern)
 
-  // It isn't a break, so the next frame's counters are still checked.
+  // It isn't a break, so the next frame is still compared with the last.
   claim identical(self, Monitor { ..old self, patterns: @patterns })
 
   @patterns.retain(other => other != pattern)

@@ -1,9 +1,11 @@
 import ./bits { ByteOrder }
 import ./field { Field }
 import ./mirrors { Mirror }
-import ./pattern { ConstantBit, SteadyCounter }
+import ./pattern { ConstantBit, SteadyCounter, TogglingBit }
 import ./signals { fixed, layout_of, pack, signal, switch, within_byte }
-import ./streams { Run, bit_of, history, profile_runs, runs_of, wide_runs, wide_size }
+import ./streams {
+  Run, bit_of, history, profile_runs, runs_of, toggling_bits, wide_runs, wide_size,
+}
 
 // Byte 0 counts. In byte 1, bit 8 is a flag, bit 15 is its inverse, and the others are 0.
 fn sample_monitor(frames_per_count: Int) -> Monitor {
@@ -38,7 +40,7 @@ test "a counter that has held may hold again, but not skip or go back" {
   expect reports == [[], [], [], [counter], [counter]]
 }
 
-test "a break excuses a counter, and nothing else" {
+test "a break excuses a counter, but not a constant" {
   var monitor = sample_monitor(1)
   expect monitor.check([7, 0x01]) == []
   monitor.mark_break()
@@ -148,7 +150,9 @@ test "a frame is reported if it changes a constant or parts two mirrored bits" (
 }
 
 // The laws say which patterns there are, but not that each comes once, or in what order.
-test "the patterns are the constants, the mirrors and the counters, once each" (seed: Int) {
+test "the patterns are the constants, the mirrors, the counters and the toggles, once each" (
+  seed: Int,
+) {
   runs = wide_runs(seed)
   layout = Layout.propose(profile_runs(wide_size, runs))
   var expected = List<Pattern>()
@@ -160,10 +164,16 @@ test "the patterns are the constants, the mirrors and the counters, once each" (
   }
 
   for mirror in layout.mirrors { expected.push(:mirror(mirror)) }
+  var counter_bits = List<Int>()
   for field in layout.fields {
     :counter(pace) = field.kind else continue
     (:every_frame(step) | :some_frames(step)) = pace else continue
     expected.push(:counter(SteadyCounter { field, step, may_hold: pace is :some_frames(_) }))
+    counter_bits.append(field.bits())
+  }
+
+  for bit in toggling_bits(wide_size, runs) {
+    if not counter_bits.has(bit) { expected.push(:toggle(TogglingBit { bit })) }
   }
 
   expect layout.patterns == expected

@@ -4,12 +4,19 @@ import ./field { Field }
 import ./mirrors { Mirror }
 import ./profile { Profile }
 
-pub type Pattern = constant(ConstantBit) | mirror(Mirror) | counter(SteadyCounter)
+pub type Pattern =
+  | constant(ConstantBit)
+  | mirror(Mirror)
+  | counter(SteadyCounter)
+  | toggle(TogglingBit)
 
 pub data ConstantBit { bit: Size, is_set: Bool }
 
 // A field that moves by `step` from one frame to the next, wrapping at its width.
 pub data SteadyCounter { field: Field, step: Int, may_hold: Bool }
+
+// A bit that flips from each frame to the next, as a heartbeat does.
+pub data TogglingBit { bit: Size }
 
 Pattern is Shown {
   fn text(self) -> Text {
@@ -20,11 +27,12 @@ Pattern is Shown {
         or_hold = if counter.may_hold { " or 0" } else { "" }
         "bits {counter.field.bits_text()} step by {counter.step}{or_hold}"
       }
+      :toggle(toggle) => "bit {toggle.bit} toggles"
     }
   }
 }
 
-// The constants, then the mirrors, and then the counters.
+// The constants, the mirrors, the counters, and then the toggling bits that no step covers.
 pub fn patterns_of(profile: Profile, fields: [Field]) -> List<Pattern> {
   claim every pattern in result {
     match pattern {
@@ -33,12 +41,14 @@ pub fn patterns_of(profile: Profile, fields: [Field]) -> List<Pattern> {
         and constant.is_set == (profile.bits[constant.bit].sets > 0)
       :mirror(mirror) => profile.mirrors().has(mirror)
       :counter(counter) => fields.has(counter.field) and counter.has_pace_of_field()
+      :toggle(toggle) => needs_toggle(profile, fields, toggle.bit)
     }
   }
 
   // None is left out.
   claim has_constants_and_steps(result, profile, fields)
   claim every mirror in profile.mirrors() { result.has(:mirror(mirror)) }
+  claim has_toggles(result, profile, fields)
 
   var patterns = List<Pattern>()
   for bit, counts in profile.bits {
@@ -52,7 +62,30 @@ pub fn patterns_of(profile: Profile, fields: [Field]) -> List<Pattern> {
     if steady_counter(field) is some(counter) { patterns.push(:counter(counter)) }
   }
 
+  for toggle in toggles_of(profile, fields) { patterns.push(:toggle(toggle)) }
   patterns
+}
+
+// The bits that toggle, lowest first, apart from those that a counter's step covers.
+fn toggles_of(profile: Profile, fields: [Field]) -> List<TogglingBit> {
+  claim every toggle in result { needs_toggle(profile, fields, toggle.bit) }
+  claim every bit in 0..profile.bits.size {
+    if needs_toggle(profile, fields, bit) { result.has(TogglingBit { bit }) }
+  }
+
+  var covered = Set<Int>()
+  for at, field in fields {
+    invariant every bit: Int { covered.has(bit) == is_in_steady_counter(fields[..at], bit) }
+
+    if steady_counter(field) is not none { covered.extend(field.bits()) }
+  }
+
+  var toggles = List<TogglingBit>()
+  for bit in 0..profile.bits.size {
+    if profile.toggles(bit) and not covered.has(bit) { toggles.push(TogglingBit { bit }) }
+  }
+
+  toggles
 }
 
 fn steady_counter(field: Field) -> SteadyCounter? {
@@ -63,8 +96,8 @@ fn steady_counter(field: Field) -> SteadyCounter? {
   }
 }
 
-// `previous` is none if the frame comes first or follows a break, and a counter may then be
-// anywhere.
+// `previous` is none if the frame comes first or follows a break, and a counter or a toggling bit
+// may then be anywhere.
 internal fn Pattern.is_broken_by(self, previous: List<u8>?, frame: [u8]) -> Bool {
   proved require @fits(frame.size), previous is none or previous?.size == frame.size
 
@@ -75,6 +108,8 @@ internal fn Pattern.is_broken_by(self, previous: List<u8>?, frame: [u8]) -> Bool
     :mirror(mirror) =>
       (is_set(frame, mirror.bit) != is_set(frame, mirror.source)) != mirror.is_inverse
     :counter(counter) => previous is some(before) and not counter.allows(before, frame)
+    :toggle(toggle) =>
+      previous is some(before) and is_set(before, toggle.bit) == is_set(frame, toggle.bit)
   }
 }
 
@@ -115,11 +150,30 @@ pub spec fn has_counter_for(patterns: [Pattern], field: Field) -> Bool {
   }
 }
 
+// Whether no toggling bit is left out.
+pub spec fn has_toggles(patterns: [Pattern], profile: Profile, fields: [Field]) -> Bool {
+  every bit in 0..profile.bits.size {
+    if needs_toggle(profile, fields, bit) { patterns.has(:toggle(TogglingBit { bit })) }
+  }
+}
+
+pub spec fn needs_toggle(profile: Profile, fields: [Field], bit: Int) -> Bool {
+  0 <= bit < profile.bits.size and profile.toggles(bit) and not is_in_steady_counter(fields, bit)
+}
+
+// Whether a bit lies in a counter that has a step.
+pub spec fn is_in_steady_counter(fields: [Field], bit: Int) -> Bool {
+  any field in fields {
+    field.kind is :counter(:every_frame(_) | :some_frames(_)) and field.covers(bit)
+  }
+}
+
 // Whether the pattern can be checked on frames of this many bytes.
 pub spec fn Pattern.fits(self, size: Int) -> Bool {
   match self {
     :constant(constant) => constant.bit < 8 * size
     :mirror(mirror) => mirror.source < mirror.bit < 8 * size
     :counter(counter) => counter.field.fits(size) and counter.has_pace_of_field()
+    :toggle(toggle) => toggle.bit < 8 * size
   }
 }

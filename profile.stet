@@ -157,6 +157,13 @@ pub fn Profile.is_constant(self, bit: Int) -> Bool {
   @bits[bit].sets == 0 or @bits[bit].sets == @frame_count
 }
 
+// Whether a bit has flipped in every step, and there has been one.
+internal fn Profile.toggles(self, bit: Int) -> Bool {
+  require 0 <= bit < @bits.size
+
+  @step_count > 0 and @bits[bit].flips() == @step_count
+}
+
 // Each changing bit that has always copied or inverted an earlier one, with the earliest of those.
 pub fn Profile.mirrors(self) -> List<Mirror> {
   claim every mirror in result {

@@ -1,8 +1,8 @@
 // The laws about whole streams. This file is only here for its proofs, and the package's users
 // can't import it.
-part proofs/counters, proofs/steady
+part proofs/counters, proofs/hangs, proofs/steady
 
-import ./bits { ByteOrder, FrameSize, bit_of }
+import ./bits { ByteOrder, FrameSize, bit_of, rank }
 import ./classify { are_links_of, ever_set, has_right_number }
 import ./field { Field, Pace }
 import ./layout { Layout }
@@ -10,7 +10,7 @@ import ./links { Link }
 import ./mirrors { Mirror }
 import ./monitor { Monitor }
 import ./pace { digit_at, fits_addition, is_pace_of, is_step_of, low_step }
-import ./pattern { ConstantBit, Pattern, has_counter_for }
+import ./pattern { ConstantBit, Pattern, TogglingBit, has_counter_for, is_in_steady_counter }
 import ./profile { BitCounts, PairCounts, Profile }
 
 // Anything that a caller can do to a profile. A frame may have any size.
@@ -163,12 +163,25 @@ pub fn layout_of(size: FrameSize, events: [Event]) -> Layout {
     every field in result.fields { has_counter_for(result.patterns, field) }
   }
 
+  // A bit is said to toggle exactly if it flipped in every step, and no counter's step covers it.
+  claim if succeeds {
+    every bit in 0..8 * size {
+      result.patterns.has(:toggle(TogglingBit { bit }))
+        == (always_flipped(steps_in(size, events), bit)
+          and not is_in_steady_counter(result.fields, bit))
+    }
+  }
+
   profile = profile_of(size, events)
   prove every bit in 0..8 * size { profile.is_constant(bit) == never_changed(frames, bit) }
   prove every bit in 0..8 * size {
     if not frames.is_empty() and never_changed(frames, bit) {
       (profile.bits[bit].sets > 0) == (bit_of(frames[0], bit) == 1)
     }
+  }
+
+  prove every bit in 0..8 * size {
+    profile.toggles(bit) == always_flipped(steps_in(size, events), bit)
   }
 
   layout = Layout.propose(profile)
@@ -232,7 +245,21 @@ pub fn report_of_hang(size: FrameSize, events: [Event], frame: [u8]) -> List<Pat
     if succeeds and always_flipped(steps_in(size, events), bit) { not result.is_empty() }
   }
 
-  var monitor = Monitor.new(layout_of(size, events))
+  layout = layout_of(size, events)
+  prove every field in layout.fields {
+    every bit in 0..8 * size {
+      if field.covers(bit) and always_flipped(steps_in(size, events), bit) {
+        field.kind is not :counter(:some_frames(_))
+          and if field.kind is :counter(:every_frame(amount)) {
+            not moves_by(field, amount, Step { before: frame, after: frame })
+          }
+      }
+    }
+  } by {
+    hang_breaks_step(field, steps_in(size, events), bit, frame)
+  }
+
+  var monitor = Monitor.new(layout)
   _ = monitor.check(frame)
   check_frame(edit monitor, frame)
 }
@@ -255,6 +282,11 @@ pub fn report_after(layout: Layout, calls: [Call], frame: [u8]) -> List<Pattern>
           and not calls.has(:forget(pattern))
           and breaks(frame, pattern, last_checked(size, calls)))
     }
+  }
+
+  // No bit has to flip in the first frame, or across a break.
+  claim if succeeds and (calls.is_empty() or calls.last() == :mark_break) {
+    every pattern in result { pattern is not :toggle(_) }
   }
 
   var monitor = Monitor.new(layout)
@@ -287,7 +319,8 @@ pub fn check_frame(edit monitor: Monitor, frame: [u8]) -> List<Pattern> {
 }
 
 // The laws are written in terms of these definitions, and of `bit_of`, `Field.covers`,
-// `Field.value_in` and `has_counter_for`. None of them calls the package's code.
+// `Field.value_in`, `has_counter_for` and `is_in_steady_counter`. None of them calls the package's
+// code.
 
 // The frames that have the right size.
 spec fn frames_in(size: Int, events: [Event]) -> [List<u8>] {
@@ -367,12 +400,12 @@ spec fn always_mirrored(frames: [List<u8>], size: Int, mirror: Mirror) -> Bool {
   mirror.source < mirror.bit < 8 * size and every frame in frames { is_mirrored(mirror, frame) }
 }
 
-// A counter says nothing about a single frame.
+// A counter or a toggling bit says nothing about a single frame.
 spec fn holds_in(pattern: Pattern, frame: [u8]) -> Bool {
   match pattern {
     :constant(constant) => bit_of(frame, constant.bit) == Int(constant.is_set)
     :mirror(mirror) => is_mirrored(mirror, frame)
-    :counter(_) => true
+    :counter(_) | :toggle(_) => true
   }
 }
 
@@ -398,9 +431,12 @@ spec fn moves_by(field: Field, amount: Int, step: Step) -> Bool {
 
 // A constant or a mirror says nothing about a step.
 spec fn holds_across(pattern: Pattern, step: Step) -> Bool {
-  :counter(counter) = pattern else return true
-  moves_by(counter.field, counter.step, step)
-    or (counter.may_hold and moves_by(counter.field, 0, step))
+  match pattern {
+    :constant(_) | :mirror(_) => true
+    :counter(counter) => moves_by(counter.field, counter.step, step)
+      or (counter.may_hold and moves_by(counter.field, 0, step))
+    :toggle(toggle) => step.flipped(toggle.bit)
+  }
 }
 
 spec fn breaks(frame: [u8], pattern: Pattern, previous: List<u8>?) -> Bool {

@@ -55,3 +55,11 @@ pub fn moves(runs: [Run], bit: Int) -> List<Int> {
 
   found
 }
+
+// The bits that flipped between every two neighboring frames of a run, if there were any.
+pub fn toggling_bits(size: Int, runs: [Run]) -> List<Int> {
+  List.filled_by(8 * size, bit => bit).filter(bit => {
+    seen = moves(runs, bit)
+    not seen.is_empty() and not seen.has(0)
+  })
+}

@@ -1,9 +1,10 @@
 // Bits that flip in every step, as a heartbeat does.
+import ./bits { ByteOrder }
 import ./layout { Layout }
 import ./monitor { Monitor }
 import ./pattern { Pattern }
-import ./signals { layout_of, within_byte }
-import ./streams { Run, moves, profile_runs, runs_of }
+import ./signals { fixed, layout_of, pack, signal, within_byte }
+import ./streams { Run, profile_runs, runs_of, toggling_bits }
 
 fn heartbeat_layout() -> Layout { layout_of(List.filled_by(1000, n => [0xa5, u8(n % 2)])) }
 
@@ -81,12 +82,16 @@ test "toggling bits are reported last, and each of two that mirror one another h
   ]
 }
 
-// The bits that flipped between every two neighboring frames of a run, if there were any.
-fn toggling_bits(size: Int, runs: [Run]) -> List<Int> {
-  List.filled_by(8 * size, bit => bit).filter(bit => {
-    seen = moves(runs, bit)
-    not seen.is_empty() and not seen.has(0)
-  })
+test "a step covers only its counter's own bits, in either order" {
+  order = each(ByteOrder.all)
+  expected: List<Text> = match order {
+    :little_endian => ["bits 4-15 step by 1", "bit 0 toggles", "bit 23 toggles"]
+    :big_endian => ["bits 8-15 0-3 step by 1", "bit 7 toggles", "bit 16 toggles"]
+  }
+
+  beat = signal(1, at => at % 2)
+  frames = pack(order, [beat, fixed(3, 0), signal(12, at => at + 1000), fixed(7, 0), beat])
+  expect reports(layout_of(frames), [frames[0], frames[0]]) == [[], expected]
 }
 
 // Replays each step with one bit stuck, and everything else as it should be.
