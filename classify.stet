@@ -36,6 +36,8 @@ pub fn field_from(
   }
 
   prove every place in 0..width { field.bit_at(place) == bit_above(low_bit, place, order) }
+
+  // These are the links that `has_right_number` asks a counter for.
   prove are_links_of(joints.map(joint => joint.link), field, profile)
   field
 }

@@ -16,22 +16,19 @@ proof fn hang_breaks_step(field: Field, steps: [Step], bit: Int, frame: List<u8>
     not moves_by(field, amount, Step { before: frame, after: frame })
   }
 
+  // This is where the bit lies in the field.
   place = rank(bit, field.byte_order else :little_endian)
     - rank(field.low_bit, field.byte_order else :little_endian)
-  prove 0 <= place < field.width and field.bit_at(place) == bit
   prove every step in steps { gain(field, step, field.width) != 0 } by {
     flip_changes_value(field, step, place, field.width)
   }
 
+  // A counter that never held always moved by one amount, so it isn't one that's allowed to hold.
   if field.kind is :counter(:some_frames(amount)) {
     prove every step in steps { moves_by(field, amount, step) }
   }
 
-  if field.kind is :counter(:every_frame(amount)) {
-    hang = Step { before: frame, after: frame }
-    difference_is_amount(field, steps[0], amount)
-    if moves_by(field, amount, hang) { difference_is_amount(field, hang, amount) }
-  }
+  if field.kind is :counter(:every_frame(amount)) { difference_is_amount(field, steps[0], amount) }
 }
 
 proof fn flip_changes_value(field: Field, step: Step, place: Int, count: Int) {
