@@ -82,6 +82,20 @@ test "a countdown that starts over is uneven" {
   expect fields_of([signal(8, at => 199 - at % 200)]) == [within_byte(0, 8, :counter(:uneven))]
 }
 
+test "a countdown from 9 keeps its top bit" {
+  expect layout_of(List.filled_by(1000, n => [u8(9 - n % 10)])).fields
+    == [within_byte(0, 4, :counter(:uneven)), within_byte(4, 4, :constant(0))]
+}
+
+test "a counter that starts over early is one field, whichever way it counts" {
+  width = each(2..=8)
+  for modulus in (1 << (width - 1)) + 1..1 << width {
+    counter = within_byte(0, width, :counter(:uneven))
+    expect fields_of([signal(8, at => at % modulus)])[0] == counter
+    expect fields_of([signal(8, at => modulus - 1 - at % modulus)])[0] == counter
+  }
+}
+
 test "a clock with jitter is an uneven counter" {
   var rng = random.new(1)
   tick = each(100, 128, 1000)
