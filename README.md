@@ -83,8 +83,8 @@ things.
 
 - A number's bits that never changed are proposed as constants. So a 16-bit counter that has only
   reached 1000 has 10 bits, and one that steps by 10 is a constant bit under a step of 5.
-- A value that only rose looks like a counter, and a byte of a value that's all noise looks like a
-  checksum.
+- A value that only rose looks like a counter, and so can one that climbs slowly and falls back in a
+  few big jumps. A byte of a value that's all noise looks like a checksum.
 - An unsigned value that drops to 0, as at start-up, can look signed, and `field.read` then gives
   negative numbers. If a signed field has constant zeros just above it, try it as unsigned too.
 - A value that only jitters around one level, or jumps between a few, may be split in two or more.

@@ -91,6 +91,26 @@ test "a value that wraps around, as an angle does, is unsigned" {
     == [within_byte(0, 8, :measured(:unsigned))]
 }
 
+// It climbs to `top` by 1, and comes back down by `fall`.
+fn ramp_at(n: Int, top: Int, fall: Int) -> Int {
+  phase = n % (top + top / fall)
+  if phase <= top { phase } else { top - fall * (phase - top) }
+}
+
+test "a value that climbs by 1 and falls by 10 is measured, and isn't a counter" {
+  expect layout_of(List.filled_by(1000, n => [u8(ramp_at(n, 100, 10))])).fields
+    == [within_byte(0, 7, :measured(:unsigned)), within_byte(7, 1, :constant(0))]
+}
+
+// With much steeper falls, it would look like a counter that starts over.
+test "a value that both rises and falls is measured, whichever is the slower" {
+  (top, width) = each((60, 6), (100, 7), (120, 7), (200, 8), (240, 8))
+  fall = each(1..=5)
+  value = within_byte(0, width, :measured(:unsigned))
+  expect fields_of([signal(8, at => ramp_at(at, top, fall))])[0] == value
+  expect fields_of([signal(8, at => top - ramp_at(at, top, fall))])[0] == value
+}
+
 test "a value that's only updated now and then keeps its noisy bits" {
   value = wave(8, 128.0, 50.0, 4.0, 1)
   expect fields_of([signal(8, at => value.values[at / 10 * 10])])
