@@ -134,6 +134,25 @@ test "a flag that flipped once, along with a counter's top bit, isn't part of it
     == [within_byte(0, 6, :counter(:every_frame(1))), within_byte(6, 1, :flag)]
 }
 
+// It goes 0, 3 and so on up to 15, and back down.
+fn zigzag_at(n: Int) -> Int { 3 * (5 - (n % 10 - 5).abs()) }
+
+test "a flag that flipped once, along with a value's top bit, isn't part of it" {
+  expect layout_of(List.filled_by(1000, n => [u8(zigzag_at(n) + 16 * Int(n >= 103))])).fields == [
+    within_byte(0, 4, :measured(:unsigned)),
+    within_byte(4, 1, :flag),
+    within_byte(5, 3, :constant(0)),
+  ]
+}
+
+test "a flag that flipped once stays apart from a busy value, whenever and whichever way it did" {
+  moment = each(100..110)
+  was_set = each(false, true)
+  flag = signal(1, at => Int((at < moment) == was_set))
+  expect fields_of([signal(4, zigzag_at), flag, fixed(3, 0)])[..2]
+    == [within_byte(0, 4, :measured(:unsigned)), within_byte(4, 1, :flag)]
+}
+
 test "a flag and its inverse are two flags" {
   flag = switch(each(0.01, 0.5, 1.0), 1)
   expect fields_of([flag, signal(1, at => 1 - flag.values[at]), fixed(6, 0)])
