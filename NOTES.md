@@ -1,11 +1,7 @@
 # Notes
 
 ## Open questions about the spec
-- **Is a bit constant if it differs only across a break?** We say no. It has no flips, but it did change, so it's proposed as a flag.
-- **Does a pattern still count once a frame has broken it?** We say yes, so that a second fault isn't hidden by the first. The caller can tell the monitor to forget it.
-- **Which patterns should a monitor check?** We check constants, mirrors, fixed steps and bits that toggle. So no step is checked when a counter jumps that starts over at 100, or that steps by 5 or 0. Each would need a new kind of pattern or more tallies.
-- **When mirrors are forgotten, should their bits still be checked against each other?** We say no. If bits 4 and 7 both mirror bit 0, and both patterns are forgotten, nothing checks 7 against 4, though that always held too. The alternative is for `forget` to add that pattern.
-- **Is a value signed if its top bits only ever flip together?** We say yes. So an unsigned 3839 with a few dropouts to 0 is read as -257, since its tallies are those of a 12-bit signed value. The alternative is to call a field unsigned if constant zeros lie above it, which would misread signed values that are padded with zeros.
+None.
 
 ## Rules that must always hold
 1. Every bit's set count and flip count is exact.
@@ -20,6 +16,11 @@
 10. No frame is reported for failing to flip a bit across a break.
 
 ## Other rules
+- A bit that differs only across a break isn't constant. It's proposed as a flag.
+- A pattern stays in force after a frame has broken it, until the caller forgets it.
+- The monitor checks constants, mirrors, steps and bits that toggle. It doesn't check the step of a counter that starts over early, or that steps by 5 or 0.
+- Forgetting a pattern never adds another, so two bits whose mirrors are forgotten aren't checked against each other.
+- A value whose top bits only ever flip together, and the same way, is signed. So an unsigned 3839 with a few dropouts to 0 is read as -257. Top bits that flip opposite ways, as from 0x7ff to 0x800, are those of an unsigned value.
 - Bytes that show no order take that of a neighbor that does.
 - Fields are listed in the order of their lowest-numbered bits.
 - Constant bits aren't listed as mirrors of one another.

@@ -40,6 +40,12 @@ test "a counter that has held may hold again, but not skip or go back" {
   expect reports == [[], [], [], [counter], [counter]]
 }
 
+test "the step of a counter that moves by 5 or 0 isn't checked" {
+  layout = layout_of(pack(:little_endian, [signal(8, at => 5 * (at / 3))]))
+  expect layout.fields == [within_byte(0, 8, :counter(:uneven))]
+  expect layout.patterns == []
+}
+
 test "a break excuses a counter, but not a constant" {
   var monitor = sample_monitor(1)
   expect monitor.check([7, 0x01]) == []
