@@ -9,6 +9,7 @@ import ./mirrors
 import ./monitor
 import ./pattern
 import ./profile
+import ./stated
 
 pub type Width = field.Width
 
@@ -21,12 +22,18 @@ pub type BitCounts = profile.BitCounts
 pub type PairCounts = profile.PairCounts
 pub type Mirror = mirrors.Mirror
 
+pub type StatedField = stated.StatedField
+pub type StatedKind = field.StatedKind
+pub type BadField = stated.BadField
+pub type Problem = stated.Problem
+
 pub type Layout = layout.Layout
 pub type NoFrames = layout.NoFrames
 pub type Field = field.Field
 pub type Kind = field.Kind
 pub type Sign = field.Sign
 pub type Pace = field.Pace
+pub type Stated = field.Stated
 
 pub type Monitor = monitor.Monitor
 pub type Pattern = pattern.Pattern

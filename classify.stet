@@ -17,13 +17,13 @@ pub fn field_from(
   room: Int,
   below: Kind?,
 ) -> Field {
-  require low_bit < profile.bits.size, low_bit % 8 + room >= 8
+  require low_bit < profile.bits.size, room >= 1
 
   claim result.low_bit == low_bit and result.width <= room and is_honest(result, profile)
   claim has_right_number(result, profile)
   claim if result.byte_order is some(own) { own == order } else { low_bit % 8 + result.width <= 8 }
 
-  if profile.is_constant(low_bit) { return constant_from(profile, low_bit) }
+  if profile.is_constant(low_bit) { return constant_from(profile, low_bit, room) }
   is_packed = low_bit % 8 != 0 and below is some(:measured(_))
   joints = joints_from(profile, low_bit, order, min(room, max_width), is_packed)
   kind = number_kind(joints) else return Field { low_bit, width: 1, byte_order: none, kind: :flag }
@@ -42,14 +42,14 @@ pub fn field_from(
   field
 }
 
-fn constant_from(profile: Profile, low_bit: Size) -> Field {
-  require low_bit < profile.bits.size, profile.is_constant(low_bit)
+fn constant_from(profile: Profile, low_bit: Size, room: Int) -> Field {
+  require low_bit < profile.bits.size, profile.is_constant(low_bit), room >= 1
 
   claim result.low_bit == low_bit and result.byte_order is none and low_bit % 8 + result.width <= 8
-  claim is_honest(result, profile) and has_right_number(result, profile)
+  claim result.width <= room and is_honest(result, profile) and has_right_number(result, profile)
 
   var width = 0, value: u8 = 0
-  while low_bit % 8 + width < 8 and profile.is_constant(low_bit + width) {
+  while width < room and low_bit % 8 + width < 8 and profile.is_constant(low_bit + width) {
     invariant value == ever_set(profile, low_bit, width)
 
     if profile.bits[low_bit + width].sets > 0 { value |= 1 << width }
@@ -147,7 +147,7 @@ pub spec fn has_right_number(field: Field, profile: Profile) -> Bool {
     :counter(pace) => any links: List<Link> {
       are_links_of(links, field, profile) and is_pace_of(pace, links)
     }
-    :flag | :measured(_) | :noise => true
+    :flag | :measured(_) | :noise | :stated(_) => true
   }
 }
 

@@ -23,6 +23,15 @@ pub type Kind =
   // Bits that flip like tossed coins, as those of a checksum do.
   | noise
 
+  // A field that the caller stated. The kinds above are all guessed.
+  | stated(Stated)
+
+// A miss is a profiled frame that broke the field's rule.
+pub data Stated { kind: StatedKind, misses: Size = 0 }
+
+pub type StatedKind =
+  | value(Sign)  // It has no rule.
+
 // How a counter has moved, wrapping at its width. The first two held without exception.
 pub type Pace =
   | every_frame(Int)  // It always moved by this step.
@@ -49,8 +58,22 @@ Kind is Shown {
       :counter(:uneven) => "counter, uneven"
       :measured(sign) => "measured, {sign.name}"
       :noise => "noise"
+      :stated(stated) => "stated {stated.kind}"
     }
   }
+}
+
+StatedKind is Shown {
+  fn text(self) -> Text {
+    match self {
+      :value(sign) => "value, {sign.name}"
+    }
+  }
+}
+
+// How many profiled frames broke a stated field's rule. It's none for a field that was guessed.
+pub fn Field.misses(self) -> Size? {
+  if @kind is :stated(stated) { stated.misses } else { none }
 }
 
 // The field's bits as runs, least significant first, such as "24-31 16-19".
@@ -86,7 +109,8 @@ pub fn Field.read(self, frame: [u8]) -> i128? {
   claim never panics
   claim (result is not none) == @fits(frame.size)
   claim if result is some(number) {
-    is_negative = @kind is :measured(:signed) and bit_of(frame, @bit_at(@width - 1)) == 1
+    is_negative = @kind is :measured(:signed) | :stated(Stated { kind: :value(:signed), .. })
+      and bit_of(frame, @bit_at(@width - 1)) == 1
     number == @value_in(frame) - if is_negative { 1 << @width } else { 0 }
   }
 
@@ -101,7 +125,15 @@ pub fn Field.read(self, frame: [u8]) -> i128? {
     value = 2 * value + Int(is_set(frame, bit))
   }
 
-  if @kind is :measured(:signed) { signed(value, @width) } else { value }
+  if @kind.is_signed() { signed(value, @width) } else { value }
+}
+
+fn Kind.is_signed(self) -> Bool {
+  match self {
+    :measured(sign) => sign is :signed
+    :stated(stated) => stated.kind is :value(:signed)
+    :constant(_) | :flag | :counter(_) | :noise => false
+  }
 }
 
 // Reads a number of the given width as two's complement.

@@ -89,7 +89,7 @@ pub fn Layout.propose(profile: Profile) -> Layout fails NoFrames {
 
   if profile.frame_count == 0 { fail NoFrames {} }
   orders = byte_orders(profile)
-  var fields = List<Field>(), start = 0
+  var fields = profile.stated.fields, start = 0
   for byte, order in orders {
     invariant byte < orders.size or start == byte
     invariant every bit: Int {
@@ -113,7 +113,8 @@ pub fn Layout.byte_order(self) -> ByteOrder? {
   if orders.all(order => order == first) { first } else { none }
 }
 
-// Divides the bytes start..end, which have the same order, from their least significant bit up.
+// Divides the bytes start..end, which have the same order, from their least significant bit up. It
+// leaves out the stated bits.
 fn divide(profile: Profile, start: Size, end: Size, order: ByteOrder) -> List<Field> {
   require start < end <= profile.frame_size
 
@@ -128,6 +129,19 @@ fn divide(profile: Profile, start: Size, end: Size, order: ByteOrder) -> List<Fi
 
   lowest = rank(8 * if order is :little_endian { start } else { end - 1 }, order)
   limit = lowest + 8 * (end - start)
+  var fields = List<Field>(), gap_start = lowest
+  for at in lowest..limit {
+    if not profile.stated.has(rank(at, order)) { continue }
+    fields.append(divide_gap(profile, gap_start, at, order))
+    gap_start = at + 1
+  }
+
+  fields.append(divide_gap(profile, gap_start, limit, order))
+  fields
+}
+
+// Divides the bits that have the ranks lowest..limit, none of which is stated.
+fn divide_gap(profile: Profile, lowest: Int, limit: Int, order: ByteOrder) -> List<Field> {
   var fields = List<Field>(), at = lowest
   while at < limit {
     invariant every bit: Int {

@@ -92,7 +92,7 @@ fn steady_counter(field: Field) -> SteadyCounter? {
   match field.kind {
     :counter(:every_frame(step)) => SteadyCounter { field, step, may_hold: false }
     :counter(:some_frames(step)) => SteadyCounter { field, step, may_hold: true }
-    :counter(:uneven) | :constant(_) | :flag | :measured(_) | :noise => none
+    :counter(:uneven) | :constant(_) | :flag | :measured(_) | :noise | :stated(_) => none
   }
 }
 

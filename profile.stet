@@ -1,6 +1,7 @@
 // The tallies of a stream of frames. They take the same memory however long the stream is.
 import ./bits { ByteOrder, FrameSize, WrongSize, is_set }
 import ./mirrors { Groups, Mirror }
+import ./stated { BadField, StatedField, StatedFields }
 
 // A rise is a flip from 0 to 1, and a fall is a flip from 1 to 0.
 pub data BitCounts { sets: Size = 0, rises: Size = 0, falls: Size = 0 }
@@ -33,6 +34,7 @@ pub type Profile {
 
   // It's none until the first frame.
   groups: Groups?,
+  internal readonly stated: StatedFields,
 
   // The frame that the next one will be compared with. It's none at the start and after a break.
   pub readonly previous: List<u8>?,
@@ -63,8 +65,15 @@ pub fn Profile.new(frame_size: FrameSize) -> Profile {
     pairs: List.filled(8 * frame_size - 1, PairCounts {}),
     big_endian_pairs: List.filled(frame_size - 1, PairCounts {}),
     groups: none,
+    stated: StatedFields.new(frame_size),
     previous: none,
   }
+}
+
+// Starts a profile with the fields that the caller knows, in any order.
+pub fn Profile.with_fields(frame_size: FrameSize, fields: [StatedField]) -> Profile fails BadField {
+  stated = StatedFields.of(frame_size, fields)
+  Profile { ..Profile.new(frame_size), stated }
 }
 
 // Counts the next frame of the stream.

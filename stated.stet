@@ -1,0 +1,79 @@
+// The fields that a caller knows, and the terms that they have to meet.
+import ./bits { ByteOrder, FrameSize }
+import ./field { Field, Stated, StatedKind, Width, max_width }
+
+// A field as the caller writes it. Its numbers are checked when a profile is started with it.
+pub data StatedField {
+  low_bit: Int,  // The field's least significant bit.
+  width: Int,
+  byte_order: ByteOrder? = none,  // It's only needed if the field spans bytes.
+  kind: StatedKind,
+}
+
+// `index` is the field's place in the caller's list, counting from 0.
+pub data BadField { index: Size, problem: Problem }
+
+pub type Problem =
+  | bad_width
+  | no_byte_order
+  | off_frame
+  | overlaps(Size)  // It shares a bit with the earlier field that has this index.
+
+BadField is Shown {
+  fn text(self) -> Text {
+    why: Text = match @problem {
+      :bad_width => "needs a width from 1 to {max_width}"
+      :no_byte_order => "spans bytes, so it needs a byte order"
+      :off_frame => "runs off the frame"
+      :overlaps(other) => "overlaps stated field {other}"
+    }
+
+    "stated field {@index} {why}"
+  }
+}
+
+// A list that has been accepted.
+pub type StatedFields {
+  pub readonly frame_size: FrameSize,
+
+  // In the order in which they were stated.
+  pub readonly fields: List<Field> = [],
+
+  // For each stated bit, the index of its field.
+  owners: Map<Int, Size> = Map(),
+}
+
+pub fn StatedFields.new(frame_size: FrameSize) -> StatedFields { StatedFields { frame_size } }
+
+pub fn StatedFields.of(frame_size: FrameSize, list: [StatedField]) -> StatedFields fails BadField {
+  var fields = List<Field>(), owners = Map<Int, Size>()
+  for index, stated in list {
+    field = stated.to_field(frame_size) catch problem { fail BadField { index, problem } }
+    for bit in field.bits() {
+      if owners.get(bit) is some(other) { fail BadField { index, problem: :overlaps(other) } }
+      owners[bit] = index
+    }
+
+    fields.push(field)
+  }
+
+  StatedFields { frame_size, fields, owners }
+}
+
+pub fn StatedFields.has(self, bit: Int) -> Bool { @owners.has(bit) }
+
+fn StatedField.to_field(self, frame_size: FrameSize) -> Field fails Problem {
+  width = Width.of(@width) else fail :bad_width
+  if not (0 <= @low_bit < 8 * frame_size) { fail :off_frame }
+  spans_bytes = @low_bit % 8 + width > 8
+  if spans_bytes and @byte_order is none { fail :no_byte_order }
+  field = Field {
+    low_bit: @low_bit,
+    width,
+    byte_order: if spans_bytes { @byte_order } else { none },
+    kind: :stated(Stated { kind: @kind }),
+  }
+
+  if not (0 <= field.bit(width - 1) < 8 * frame_size) { fail :off_frame }
+  field
+}

@@ -1,0 +1,94 @@
+// Which lists of stated fields are accepted, and how they're laid out.
+import ./layout { Layout }
+import ./profile { Profile }
+import ./signals { layout_of }
+import ./stating { bytes, kinds, stated_layout, value }
+
+fn refusal(list: [StatedField]) -> Text {
+  _ = Profile.with_fields(4, list) catch error { return "{error}" }
+  "accepted"
+}
+
+test "a field has to lie inside the frame" {
+  field = each(
+    value(24, 16, :little_endian),
+    value(0, 16, :big_endian),
+    value(25, 8, :little_endian),
+    value(9, 16, :big_endian),
+    value(32, 16, :big_endian),
+    value(-1, 1),
+    value(32, 1),
+    value(Int.min_value(), 8),
+    value(Int.max_value(), 8),
+  )
+
+  expect refusal([field]) == "stated field 0 runs off the frame"
+}
+
+test "a field may reach either end of the frame" {
+  field = each(value(0, 32, :little_endian), value(24, 32, :big_endian), value(0, 1), value(31, 1))
+  expect refusal([field]) == "accepted"
+}
+
+test "a field has from 1 to 64 bits" {
+  width = each(Int.min_value(), -1, 0, 65, Int.max_value())
+  expect refusal([value(0, 1), value(1, width, :little_endian)])
+    == "stated field 1 needs a width from 1 to 64"
+}
+
+test "only a field that spans bytes needs a byte order, or has one" {
+  expect refusal([value(7, 2)]) == "stated field 0 spans bytes, so it needs a byte order"
+  layout = stated_layout([value(6, 2, each(ByteOrder.all))], [[0]])
+  expect layout.fields[1].bits() == [6, 7] and layout.byte_order() is none
+}
+
+test "the later of two fields that overlap is refused" {
+  expect refusal([value(0, 8), value(7, 3, :little_endian)])
+    == "stated field 1 overlaps stated field 0"
+  expect refusal([value(24, 8), value(8, 1), value(12, 1), value(20, 5, :big_endian)])
+    == "stated field 3 overlaps stated field 1"
+
+  // The big-endian field has bits 20-23 and 8, so the others fit between them.
+  expect refusal([value(20, 5, :big_endian), value(9, 11, :little_endian)]) == "accepted"
+}
+
+test "an empty list gives the same layout as none" {
+  frames: List<List<u8>> = List.filled_by(1000, n => [0x7e, u8.wrap(n), u8(n / 256)])
+  expect stated_layout([], frames) == layout_of(frames)
+}
+
+test "a stated field doesn't make a layout out of no frames" {
+  expect Layout.propose(Profile.with_fields(1, [value(0, 8)])) fails _
+}
+
+test "a stated value is laid out whole, and read with its stated sign" {
+  frames: List<List<u8>> =
+    List.filled_by(1000, n => if n % 100 == 0 { [0, 0] } else { [0xff, 0x0e] })
+  unsigned = stated_layout([value(0, 16, :little_endian)], frames)
+  expect kinds(unsigned) == ["0-15: stated value, unsigned"]
+  expect unsigned.fields[0].read([0xff, 0x0e]) == 3839
+
+  signed =
+    stated_layout([StatedField { ..value(0, 12, :little_endian), kind: :value(:signed) }], frames)
+  expect kinds(signed) == ["0-11: stated value, signed", "12-15: constant 0x0"]
+  expect signed.fields[0].read([0xff, 0x0e]) == -257
+  expect signed.fields.map(field => field.misses()) == [0, none]
+}
+
+test "the bits on both sides of a stated field are still guessed" {
+  expect kinds(stated_layout([value(3, 2)], bytes(1000, n => n % 256)))
+    == ["0-2: counter, step 1", "3-4: stated value, unsigned", "5-7: counter, step 1 or 0"]
+}
+
+test "a stated field that never changed splits a constant, and fields are listed by their bits" {
+  layout = stated_layout([value(20, 6, :big_endian), value(3, 2)], [[0xff, 0xff, 0xff]])
+  expect "{layout}" == """
+    bits       width  order  kind
+    0-2        3      -      constant 0x7
+    3-4        2      -      stated value, unsigned
+    5-7        3      -      constant 0x7
+    20-23 8-9  6      big    stated value, unsigned
+    10-15      6      -      constant 0x3f
+    16-19      4      -      constant 0xf
+    """
+}
