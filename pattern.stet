@@ -32,7 +32,8 @@ Pattern is Shown {
   }
 }
 
-// The constants, the mirrors, the counters, and then the toggling bits that no step covers.
+// The constants, the mirrors, the counters, and then the toggling bits that no step covers. No
+// constant or mirror names a stated bit.
 pub fn patterns_of(profile: Profile, fields: [Field]) -> List<Pattern> {
   claim every pattern in result {
     match pattern {
@@ -52,12 +53,16 @@ pub fn patterns_of(profile: Profile, fields: [Field]) -> List<Pattern> {
 
   var patterns = List<Pattern>()
   for bit, counts in profile.bits {
-    if profile.is_constant(bit) {
+    if profile.is_constant(bit) and not profile.stated.has(bit) {
       patterns.push(:constant(ConstantBit { bit, is_set: counts.sets > 0 }))
     }
   }
 
-  for mirror in profile.mirrors() { patterns.push(:mirror(mirror)) }
+  for mirror in profile.mirrors() {
+    if profile.stated.has(mirror.bit) or profile.stated.has(mirror.source) { continue }
+    patterns.push(:mirror(mirror))
+  }
+
   for field in fields {
     if steady_counter(field) is some(counter) { patterns.push(:counter(counter)) }
   }

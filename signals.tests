@@ -3,6 +3,8 @@ import random
 import ./bits { ByteOrder }
 import ./field { Field, Kind }
 import ./layout { Layout }
+import ./monitor { Monitor }
+import ./pattern { Pattern }
 import ./streams { profile_runs }
 
 const frame_count = 2000
@@ -78,6 +80,14 @@ pub fn with_repeats(frames: [List<u8>], percent: Int) -> List<List<u8>> {
 
 pub fn layout_of(frames: [List<u8>]) -> Layout {
   Layout.propose(profile_runs(frames[0].size, [copy frames]))
+}
+
+pub fn printed(patterns: [Pattern]) -> List<Text> { patterns.map(pattern => "{pattern}") }
+
+// What a new monitor reports for each of the frames.
+pub fn reports(layout: Layout, frames: [List<u8>]) -> List<List<Text>> {
+  var monitor = Monitor.new(layout)
+  frames.map(frame => printed(monitor.check(frame)))
 }
 
 pub fn within_byte(low_bit: Int, width: Int, kind: Kind) -> Field {

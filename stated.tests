@@ -1,7 +1,7 @@
 // Which lists of stated fields are accepted, and how they're laid out.
 import ./layout { Layout }
 import ./profile { Profile }
-import ./signals { layout_of }
+import ./signals { layout_of, printed, reports }
 import ./stating { bytes, kinds, stated_layout, value }
 
 fn refusal(list: [StatedField]) -> Text {
@@ -66,7 +66,7 @@ test "a stated value is laid out whole, and read with its stated sign" {
     List.filled_by(1000, n => if n % 100 == 0 { [0, 0] } else { [0xff, 0x0e] })
   unsigned = stated_layout([value(0, 16, :little_endian)], frames)
   expect kinds(unsigned) == ["0-15: stated value, unsigned"]
-  expect unsigned.fields[0].read([0xff, 0x0e]) == 3839
+  expect unsigned.fields[0].read([0xff, 0x0e]) == 3839 and unsigned.patterns == []
 
   signed =
     stated_layout([StatedField { ..value(0, 12, :little_endian), kind: :value(:signed) }], frames)
@@ -91,4 +91,25 @@ test "a stated field that never changed splits a constant, and fields are listed
     10-15      6      -      constant 0x3f
     16-19      4      -      constant 0xf
     """
+}
+
+test "no constant is a pattern in a stated field" {
+  layout = stated_layout([value(1, 6)], [[0xff]])
+  expect printed(layout.patterns) == ["bit 0 is 1", "bit 7 is 1"]
+}
+
+test "a mirror that names a stated bit is listed, but neither it nor a stand-in is a pattern" {
+  frames: List<List<u8>> = [[0x00], [0x00], [0x15]]
+  source_stated = stated_layout([value(0, 1)], frames)
+  expect source_stated.mirrors == layout_of(frames).mirrors
+  expect reports(source_stated, [[0x04]]) == [[]]
+
+  copy_stated = stated_layout([value(2, 1)], frames)
+  expect copy_stated.mirrors == layout_of(frames).mirrors
+  expect reports(copy_stated, [[0x01]]) == [["bit 4 copies bit 0"]]
+}
+
+test "a bit that toggles in a stated value has its pattern" {
+  expect printed(stated_layout([value(0, 8)], bytes(1000, n => n % 256)).patterns)
+    == ["bit 0 toggles"]
 }

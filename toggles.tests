@@ -2,8 +2,7 @@
 import ./bits { ByteOrder }
 import ./layout { Layout }
 import ./monitor { Monitor }
-import ./pattern { Pattern }
-import ./signals { fixed, layout_of, pack, signal, within_byte }
+import ./signals { fixed, layout_of, pack, printed, reports, signal, within_byte }
 import ./streams { Run, profile_runs, runs_of, toggling_bits }
 
 fn heartbeat_layout() -> Layout { layout_of(List.filled_by(1000, n => [0xa5, u8(n % 2)])) }
@@ -12,16 +11,8 @@ fn byte_layout(value_at: fn(Int) -> Int) -> Layout {
   layout_of(List.filled_by(1000, n => [u8(value_at(n))]))
 }
 
-fn printed(patterns: [Pattern]) -> List<Text> { patterns.map(pattern => "{pattern}") }
-
 fn printed_toggles(layout: Layout) -> List<Text> {
   printed(layout.patterns).filter(text => text.ends_with("toggles"))
-}
-
-// What a new monitor reports for each of the frames.
-fn reports(layout: Layout, frames: [List<u8>]) -> List<List<Text>> {
-  var monitor = Monitor.new(layout)
-  frames.map(frame => printed(monitor.check(frame)))
 }
 
 test "a heartbeat is reported in each frame where it has stopped" {
