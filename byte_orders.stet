@@ -2,9 +2,13 @@
 //
 // A number can only span bytes that have the same order. So the choice for one byte affects the
 // links on both its sides, and the best choice for the whole frame is found by dynamic programming.
-import ./bits { ByteOrder }
+import ./bits { ByteOrder, bit_above }
 import ./links { link_above }
 import ./profile { Profile }
+
+// A stated field's order counts for less than any link that the tallies show. So it only settles
+// the order of neighbors that show none.
+const stated_evidence = 1.0
 
 // The most evidence that the bytes so far can keep, if the last has each order.
 data Scores { little_endian: F64 = 0.0, big_endian: F64 = 0.0 }
@@ -54,6 +58,13 @@ fn Scores.better_order(self) -> ByteOrder {
 // The evidence that a number runs on from the top bit of a byte.
 fn evidence_above(profile: Profile, bit: Int, order: ByteOrder) -> F64 {
   require 0 <= bit < profile.bits.size
+
+  // No guessed number runs into or out of a stated field, whatever the tallies say.
+  lower = profile.stated.field_at(bit)
+  upper = profile.stated.field_at(bit_above(bit, 1, order))
+  if lower is not none or upper is not none {
+    return if lower == upper and lower?.byte_order == order { stated_evidence } else { 0.0 }
+  }
 
   link = link_above(profile, bit, order) else return 0.0
   if link.bond() is none or link.bond() == :loose { 0.0 } else { link.evidence() }

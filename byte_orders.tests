@@ -1,5 +1,6 @@
 import ./field { Kind }
 import ./signals { big, dice, fixed, layout_of, little, pack, wave, within_byte }
+import ./stating { stated_layout, value }
 
 test "packed big-endian values are found" {
   seed = each(0..5)
@@ -54,8 +55,8 @@ test "bytes that only hold the sign follow the rest of their number" {
 // The second value's low byte carries into the first value's high byte too.
 test "a value that's sent twice isn't read backward" {
   order = each(ByteOrder.all)
-  value = wave(16, 0.0, 900.0, 2.0, 1)
-  layout = layout_of(pack(order, [value, value]))
+  sent = wave(16, 0.0, 900.0, 2.0, 1)
+  layout = layout_of(pack(order, [sent, sent]))
   expect layout.fields.map(field => field.width) == [16, 16]
   expect layout.byte_order() == order
 }
@@ -82,4 +83,37 @@ test "no order is proposed if no field spans bytes" {
   layout = layout_of(pack(:big_endian, [fixed(8, 0), wave(8, 128.0, 50.0, 1.0, 1)]))
   expect layout.fields == [within_byte(0, 8, :constant(0)), within_byte(8, 8, :measured(:unsigned))]
   expect layout.byte_order() is none
+}
+
+// The stated byte is a copy of the value's low byte, so it seems to carry into the high byte too.
+test "a carry from a stated field doesn't split the number beside it" {
+  frames = pack(:big_endian, [wave(16, 0.0, 900.0, 2.0, 1)])
+  before = stated_layout([value(0, 8)], frames.map(frame => [frame[1]] + frame))
+  expect before.fields[1..] == [big(16, 16, :measured(:signed))]
+  after = stated_layout([value(16, 8)], frames.map(frame => frame.reversed() + [frame[1]]))
+  expect after.fields[..1] == [little(0, 16, :measured(:signed))]
+}
+
+test "bytes that show no order take a stated field's, even if it never changed" {
+  frames =
+    pack(:big_endian, [fixed(16, 0), wave(12, 2000.0, 300.0, 10.0, 100), wave(4, 8.0, 6.0, 0.3, 2)])
+
+  expect stated_layout([value(8, 16, :big_endian)], frames).fields[1]
+    == big(28, 12, :measured(:unsigned))
+}
+
+test "a number that shows its order keeps it beside a stated field of the other" {
+  frames = pack(:big_endian, [fixed(16, 0), wave(16, 0.0, 900.0, 2.0, 1), fixed(16, 0)])
+  stated = [value(0, 16, :little_endian), value(32, 16, :little_endian)]
+  expect stated_layout(stated, frames).fields[1] == big(24, 16, :measured(:signed))
+}
+
+test "a value's noisy bottom stays with it when the value packed below it is stated" {
+  frames = pack(:big_endian, [
+    wave(16, 0.0, 900.0, 2.0, 1),
+    wave(12, 2000.0, 300.0, 10.0, 100),
+    wave(4, 8.0, 6.0, 0.3, 2),
+  ])
+
+  expect stated_layout([value(24, 4)], frames).fields[1] == big(28, 12, :measured(:unsigned))
 }

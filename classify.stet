@@ -1,6 +1,6 @@
 // Decides how far the field that starts at a bit reaches, and what kind it is.
 import ./bits { ByteOrder, bit_above }
-import ./field { Field, Kind, max_width }
+import ./field { Field, Kind, Stated, max_width }
 import ./links { Bond, Link, link_above }
 import ./pace { is_pace_of, pace_of }
 import ./profile { Profile }
@@ -24,7 +24,8 @@ pub fn field_from(
   claim if result.byte_order is some(own) { own == order } else { low_bit % 8 + result.width <= 8 }
 
   if profile.is_constant(low_bit) { return constant_from(profile, low_bit, room) }
-  is_packed = low_bit % 8 != 0 and below is some(:measured(_))
+  is_packed =
+    low_bit % 8 != 0 and below is some(:measured(_) | :stated(Stated { kind: :value(_), .. }))
   joints = joints_from(profile, low_bit, order, min(room, max_width), is_packed)
   kind = number_kind(joints) else return Field { low_bit, width: 1, byte_order: none, kind: :flag }
   width = joints.size + 1

@@ -3,7 +3,7 @@ import unicode
 import ./bits { ByteOrder, FrameSize, rank }
 import ./byte_orders { byte_orders }
 import ./classify { field_from, has_right_number, is_honest }
-import ./field { Field }
+import ./field { Field, Kind }
 import ./mirrors { Mirror }
 import ./pattern { Pattern, has_constants_and_steps, has_toggles, patterns_of }
 import ./profile { Profile }
@@ -129,26 +129,34 @@ fn divide(profile: Profile, start: Size, end: Size, order: ByteOrder) -> List<Fi
 
   lowest = rank(8 * if order is :little_endian { start } else { end - 1 }, order)
   limit = lowest + 8 * (end - start)
-  var fields = List<Field>(), gap_start = lowest
+  var fields = List<Field>(), gap_start = lowest, below: Kind? = none
   for at in lowest..limit {
-    if not profile.stated.has(rank(at, order)) { continue }
-    fields.append(divide_gap(profile, gap_start, at, order))
+    stated = profile.stated.field_at(rank(at, order)) else continue
+    fields.append(divide_gap(profile, gap_start, at, order, below))
+    below = stated.kind
     gap_start = at + 1
   }
 
-  fields.append(divide_gap(profile, gap_start, limit, order))
+  fields.append(divide_gap(profile, gap_start, limit, order, below))
   fields
 }
 
-// Divides the bits that have the ranks lowest..limit, none of which is stated.
-fn divide_gap(profile: Profile, lowest: Int, limit: Int, order: ByteOrder) -> List<Field> {
+// Divides the bits that have the ranks lowest..limit, none of which is stated. `below` is the kind
+// of the stated field just under them.
+fn divide_gap(
+  profile: Profile,
+  lowest: Int,
+  limit: Int,
+  order: ByteOrder,
+  below: Kind?,
+) -> List<Field> {
   var fields = List<Field>(), at = lowest
   while at < limit {
     invariant every bit: Int {
       fields.count(field => field.covers(bit)) == Int(lowest <= rank(bit, order) < at)
     }
 
-    field = field_from(profile, rank(at, order), order, limit - at, below: fields.last()?.kind)
+    field = field_from(profile, rank(at, order), order, limit - at, fields.last()?.kind else below)
     fields.push(field)
     at += field.width
   }

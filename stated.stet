@@ -62,6 +62,8 @@ pub fn StatedFields.of(frame_size: FrameSize, list: [StatedField]) -> StatedFiel
 
 pub fn StatedFields.has(self, bit: Int) -> Bool { @owners.has(bit) }
 
+pub fn StatedFields.field_at(self, bit: Int) -> Field? { @fields[try @owners.get(bit)] }
+
 fn StatedField.to_field(self, frame_size: FrameSize) -> Field fails Problem {
   width = Width.of(@width) else fail :bad_width
   if not (0 <= @low_bit < 8 * frame_size) { fail :off_frame }
