@@ -24,6 +24,7 @@ pub type Mirror = mirrors.Mirror
 
 pub type StatedField = stated.StatedField
 pub type StatedKind = field.StatedKind
+pub type StatedCounter = field.StatedCounter
 pub type BadField = stated.BadField
 pub type Problem = stated.Problem
 

@@ -31,6 +31,15 @@ pub data Stated { kind: StatedKind, misses: Size = 0 }
 
 pub type StatedKind =
   | value(Sign)  // It has no rule.
+  | counter(StatedCounter)
+
+// A number that stays below the modulus, and gains the step in each frame. The modulus is 2 to the
+// power of the field's width unless it's given, and a profile fills that in.
+pub data StatedCounter { step: i128, modulus: i128? = none }
+
+internal fn StatedCounter.modulus_at(self, width: Width) -> i128 {
+  @modulus else (i128(1) << width)
+}
 
 // How a counter has moved, wrapping at its width. The first two held without exception.
 pub type Pace =
@@ -58,7 +67,8 @@ Kind is Shown {
       :counter(:uneven) => "counter, uneven"
       :measured(sign) => "measured, {sign.name}"
       :noise => "noise"
-      :stated(stated) => "stated {stated.kind}"
+      :stated(stated) =>
+        "stated {stated.kind}{if stated.misses > 0 { ", missed {stated.misses}" } else { "" }}"
     }
   }
 }
@@ -67,7 +77,14 @@ StatedKind is Shown {
   fn text(self) -> Text {
     match self {
       :value(sign) => "value, {sign.name}"
+      :counter(counter) => "counter, step {counter}"
     }
+  }
+}
+
+StatedCounter is Shown {
+  fn text(self) -> Text {
+    if @modulus is some(modulus) { "{@step} mod {modulus}" } else { "{@step}" }
   }
 }
 
@@ -126,6 +143,11 @@ pub fn Field.read(self, frame: [u8]) -> i128? {
   }
 
   if @kind.is_signed() { signed(value, @width) } else { value }
+}
+
+// The same, for a field of a profile or a layout and a frame of their size.
+internal fn Field.read_inside(self, frame: [u8]) -> i128 {
+  @read(frame) else panic("a field was checked to lie inside its frames")
 }
 
 fn Kind.is_signed(self) -> Bool {

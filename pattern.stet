@@ -119,8 +119,8 @@ internal fn Pattern.is_broken_by(self, previous: List<u8>?, frame: [u8]) -> Bool
 }
 
 fn SteadyCounter.allows(self, before: [u8], after: [u8]) -> Bool {
-  from = @field.read(before) else panic("a layout's fields lie inside its frames")
-  to = @field.read(after) else panic("a layout's fields lie inside its frames")
+  from = @field.read_inside(before)
+  to = @field.read_inside(after)
   (@may_hold and to == from) or (to - from - @step) % (i128(1) << @field.width) == 0
 }
 

@@ -1,5 +1,6 @@
 // The tallies of a stream of frames. They take the same memory however long the stream is.
 import ./bits { ByteOrder, FrameSize, WrongSize, is_set }
+import ./field { Field }
 import ./mirrors { Groups, Mirror }
 import ./stated { BadField, StatedField, StatedFields }
 
@@ -136,6 +137,7 @@ pub fn Profile.add(edit self, frame: [u8]) fails WrongSize {
   }
 
   if edit @groups is some(groups) { groups.add(frame) } else { @groups = Groups.new(frame) }
+  @stated.add(@previous, frame)
   @frame_count += 1
   @previous = frame
 }
@@ -146,6 +148,9 @@ pub fn Profile.mark_break(edit self) {
 
   @previous = none
 }
+
+// The stated fields, in the order in which they were stated, with their misses so far.
+pub fn Profile.stated_fields(self) -> [Field] { @stated.fields }
 
 // How often a bit flipped along with the next more significant one, if there is one in the frame.
 // The byte order only matters for the top bit of a byte.

@@ -1,6 +1,7 @@
 // The fields that a caller knows, and the terms that they have to meet.
 import ./bits { ByteOrder, FrameSize }
-import ./field { Field, Stated, StatedKind, Width, max_width }
+import ./field { Field, Stated, StatedCounter, StatedKind, Width, max_width }
+import ./rules { breaks_rule }
 
 // A field as the caller writes it. Its numbers are checked when a profile is started with it.
 pub data StatedField {
@@ -18,6 +19,8 @@ pub type Problem =
   | no_byte_order
   | off_frame
   | overlaps(Size)  // It shares a bit with the earlier field that has this index.
+  | bad_modulus
+  | bad_step
 
 BadField is Shown {
   fn text(self) -> Text {
@@ -26,6 +29,8 @@ BadField is Shown {
       :no_byte_order => "spans bytes, so it needs a byte order"
       :off_frame => "runs off the frame"
       :overlaps(other) => "overlaps stated field {other}"
+      :bad_modulus => "needs a modulus from 2 up to 2 to the power of its width"
+      :bad_step => "needs a step that isn't 0, and is smaller in size than its modulus"
     }
 
     "stated field {@index} {why}"
@@ -36,7 +41,7 @@ BadField is Shown {
 pub type StatedFields {
   pub readonly frame_size: FrameSize,
 
-  // In the order in which they were stated.
+  // In the order in which they were stated. Each one's kind has its misses so far.
   pub readonly fields: List<Field> = [],
 
   // For each stated bit, the index of its field.
@@ -60,6 +65,15 @@ pub fn StatedFields.of(frame_size: FrameSize, list: [StatedField]) -> StatedFiel
   StatedFields { frame_size, fields, owners }
 }
 
+// Counts a miss for each field whose rule the frame breaks.
+pub fn StatedFields.add(edit self, previous: List<u8>?, frame: [u8]) {
+  for edit field in @fields {
+    if breaks_rule(field, previous, frame) and edit field.kind is :stated(stated) {
+      stated.misses += 1
+    }
+  }
+}
+
 pub fn StatedFields.has(self, bit: Int) -> Bool { @owners.has(bit) }
 
 pub fn StatedFields.field_at(self, bit: Int) -> Field? { @fields[try @owners.get(bit)] }
@@ -69,13 +83,26 @@ fn StatedField.to_field(self, frame_size: FrameSize) -> Field fails Problem {
   if not (0 <= @low_bit < 8 * frame_size) { fail :off_frame }
   spans_bytes = @low_bit % 8 + width > 8
   if spans_bytes and @byte_order is none { fail :no_byte_order }
+  kind: StatedKind = match @kind {
+    :value(_) => @kind
+    :counter(counter) => :counter(checked_counter(counter, width))
+  }
+
   field = Field {
     low_bit: @low_bit,
     width,
     byte_order: if spans_bytes { @byte_order } else { none },
-    kind: :stated(Stated { kind: @kind }),
+    kind: :stated(Stated { kind }),
   }
 
   if not (0 <= field.bit(width - 1) < 8 * frame_size) { fail :off_frame }
   field
+}
+
+// Fills in the modulus, if it was left out.
+fn checked_counter(counter: StatedCounter, width: Width) -> StatedCounter fails Problem {
+  modulus = counter.modulus_at(width)
+  if not (2 <= modulus <= i128(1) << width) { fail :bad_modulus }
+  if counter.step == 0 or not (-modulus < counter.step < modulus) { fail :bad_step }
+  StatedCounter { ..counter, modulus }
 }

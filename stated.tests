@@ -2,7 +2,7 @@
 import ./layout { Layout }
 import ./profile { Profile }
 import ./signals { layout_of, printed, reports }
-import ./stating { bytes, kinds, stated_layout, value }
+import ./stating { bytes, counter, kinds, stated_layout, value }
 
 fn refusal(list: [StatedField]) -> Text {
   _ = Profile.with_fields(4, list) catch error { return "{error}" }
@@ -50,6 +50,27 @@ test "the later of two fields that overlap is refused" {
 
   // The big-endian field has bits 20-23 and 8, so the others fit between them.
   expect refusal([value(20, 5, :big_endian), value(9, 11, :little_endian)]) == "accepted"
+}
+
+test "a counter's modulus is from 2 up to 2 to the power of its width" {
+  expect refusal([counter(0, 4, 1, each(i128(-16), 0, 1, 17, 1 << 126))])
+    == "stated field 0 needs a modulus from 2 up to 2 to the power of its width"
+  expect refusal([counter(0, 4, 1, 2), counter(4, 4, 1, 16), counter(8, 1, -1)]) == "accepted"
+}
+
+test "a counter's step isn't 0, and is smaller in size than its modulus" {
+  field = each(
+    counter(0, 4, 0),
+    counter(0, 4, 16),
+    counter(0, 4, -16),
+    counter(0, 4, -10, 10),
+    counter(0, 4, 10, 10),
+    counter(0, 4, -(1 << 126) - (1 << 126)),
+  )
+
+  expect refusal([field])
+    == "stated field 0 needs a step that isn't 0, and is smaller in size than its modulus"
+  expect refusal([counter(0, 4, -9, 10), counter(4, 4, 9, 10), counter(8, 4, 15)]) == "accepted"
 }
 
 test "an empty list gives the same layout as none" {

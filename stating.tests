@@ -1,11 +1,23 @@
 // Short ways for the tests to state fields, and to see what comes of them.
 import ./bits { ByteOrder }
+import ./field { StatedCounter }
 import ./layout { Layout }
 import ./profile { Profile }
 import ./stated { StatedField }
+import ./streams { Run }
 
 pub fn value(low_bit: Int, width: Int, byte_order: ByteOrder? = none) -> StatedField {
   StatedField { low_bit, width, byte_order, kind: :value(:unsigned) }
+}
+
+pub fn counter(
+  low_bit: Int,
+  width: Int,
+  step: i128,
+  modulus: i128? = none,
+  byte_order: ByteOrder? = none,
+) -> StatedField {
+  StatedField { low_bit, width, byte_order, kind: :counter(StatedCounter { step, modulus }) }
 }
 
 // Frames of one byte.
@@ -13,10 +25,18 @@ pub fn bytes(count: Int, value_at: fn(Int) -> Int) -> List<List<u8>> {
   List.filled_by(count, n => [u8(value_at(n))])
 }
 
+pub fn stated_profile(size: Int, stated: [StatedField], runs: [Run]) -> Profile {
+  var profile = Profile.with_fields(size, stated)
+  for run in runs {
+    for frame in run { profile.add(frame) }
+    profile.mark_break()
+  }
+
+  profile
+}
+
 pub fn stated_layout(stated: [StatedField], frames: [List<u8>]) -> Layout {
-  var profile = Profile.with_fields(frames[0].size, stated)
-  for frame in frames { profile.add(frame) }
-  Layout.propose(profile)
+  Layout.propose(stated_profile(frames[0].size, stated, [copy frames]))
 }
 
 pub fn kinds(layout: Layout) -> List<Text> {
