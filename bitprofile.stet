@@ -25,6 +25,8 @@ pub type Mirror = mirrors.Mirror
 pub type StatedField = stated.StatedField
 pub type StatedKind = field.StatedKind
 pub type StatedCounter = field.StatedCounter
+pub type Checksum = field.Checksum
+pub type Method = field.Method
 pub type BadField = stated.BadField
 pub type Problem = stated.Problem
 

@@ -32,6 +32,7 @@ pub data Stated { kind: StatedKind, misses: Size = 0 }
 pub type StatedKind =
   | value(Sign)  // It has no rule.
   | counter(StatedCounter)
+  | checksum(Checksum)
 
 // A number that stays below the modulus, and gains the step in each frame. The modulus is 2 to the
 // power of the field's width unless it's given, and a profile fills that in.
@@ -40,6 +41,14 @@ pub data StatedCounter { step: i128, modulus: i128? = none }
 internal fn StatedCounter.modulus_at(self, width: Width) -> i128 {
   @modulus else (i128(1) << width)
 }
+
+// A checksum of the bytes from the first to the last, both included.
+pub data Checksum { method: Method, first_byte: Int, last_byte: Int }
+
+pub type Method =
+  | sum    // It has 8 or 16 bits, and wraps.
+  | xor    // It has 8 bits.
+  | crc16  // CRC-16/MODBUS, which has 16.
 
 // How a counter has moved, wrapping at its width. The first two held without exception.
 pub type Pace =
@@ -78,6 +87,7 @@ StatedKind is Shown {
     match self {
       :value(sign) => "value, {sign.name}"
       :counter(counter) => "counter, step {counter}"
+      :checksum(checksum) => "{checksum}"
     }
   }
 }
@@ -86,6 +96,10 @@ StatedCounter is Shown {
   fn text(self) -> Text {
     if @modulus is some(modulus) { "{@step} mod {modulus}" } else { "{@step}" }
   }
+}
+
+Checksum is Shown {
+  fn text(self) -> Text { "{@method.name} of bytes {@first_byte}-{@last_byte}" }
 }
 
 // How many profiled frames broke a stated field's rule. It's none for a field that was guessed.

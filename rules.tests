@@ -2,7 +2,7 @@
 import ./bits { ByteOrder }
 import ./profile { Profile }
 import ./signals { pack, signal }
-import ./stating { bytes, counter, kinds, stated_layout, stated_profile, value }
+import ./stating { bytes, checksum, counter, kinds, stated_layout, stated_profile, value }
 
 fn misses(profile: Profile) -> List<Size?> { profile.stated_fields().map(field => field.misses()) }
 
@@ -65,4 +65,39 @@ test "a 64-bit counter is followed through zero, by a step of any size" {
 test "a profile gives each field's misses, in the order in which they were stated" {
   stated = [counter(7, 1, 1), value(4, 3), counter(0, 4, 1)]
   expect misses(stated_profile(1, stated, [[[0x00], [0x11], [0x23]]])) == [2, 0, 1]
+}
+
+test "a CRC-16 is MODBUS's, in the stated byte order" {
+  frame = concat(["123456789", [0x37, 0x4b]])
+  expect kinds(stated_layout([checksum(72, 16, :crc16, (0, 8), :little_endian)], [frame])).last()
+    == "72-87: stated crc16 of bytes 0-8"
+  expect kinds(stated_layout([checksum(80, 16, :crc16, (0, 8), :big_endian)], [frame])).last()
+    == "80-87 72-79: stated crc16 of bytes 0-8, missed 1"
+}
+
+test "an 8-bit sum wraps, and each frame that differs from it is a miss" {
+  var frames: List<List<u8>> = List.filled_by(1000, n => [u8.wrap(n), 200, u8.wrap(n + 200)])
+  stated = [checksum(16, 8, :sum, (0, 1))]
+  expect kinds(stated_layout(stated, frames)).last() == "16-23: stated sum of bytes 0-1"
+  expect frames[500][2] == 188
+  frames[500][2] = 190
+  expect kinds(stated_layout(stated, frames)).last() == "16-23: stated sum of bytes 0-1, missed 1"
+}
+
+test "an xor may take in a 16-bit sum" {
+  stated = [checksum(40, 8, :xor, (0, 4)), checksum(32, 16, :sum, (0, 2), :big_endian)]
+  expect kinds(stated_layout(stated, [[0xf0, 0xff, 0x13, 0x02, 0x02, 0x1c]]))[3..]
+    == ["32-39 24-31: stated sum of bytes 0-2", "40-47: stated xor of bytes 0-4"]
+}
+
+// 300 times 0xff is 0x12ad4.
+test "a 16-bit sum wraps, and leaves out the bytes on both sides of its range" {
+  frame = concat([[0xd4, 0x2a, 7], List.filled(300, u8(0xff)), [7]])
+  stated = [checksum(0, 16, :sum, (3, 302), :little_endian)]
+  expect misses(stated_profile(304, stated, [[frame]])) == [0]
+}
+
+test "a checksum of one byte still prints a range" {
+  expect kinds(stated_layout([checksum(0, 8, :xor, (1, 1))], [[9, 9]]))[0]
+    == "0-7: stated xor of bytes 1-1"
 }

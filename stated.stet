@@ -1,6 +1,6 @@
 // The fields that a caller knows, and the terms that they have to meet.
 import ./bits { ByteOrder, FrameSize }
-import ./field { Field, Stated, StatedCounter, StatedKind, Width, max_width }
+import ./field { Checksum, Field, Method, Stated, StatedCounter, StatedKind, Width, max_width }
 import ./rules { breaks_rule }
 
 // A field as the caller writes it. Its numbers are checked when a profile is started with it.
@@ -21,6 +21,11 @@ pub type Problem =
   | overlaps(Size)  // It shares a bit with the earlier field that has this index.
   | bad_modulus
   | bad_step
+  | bad_checksum_width
+  | not_whole_bytes
+  | empty_range
+  | range_off_frame
+  | inside_range
 
 BadField is Shown {
   fn text(self) -> Text {
@@ -31,6 +36,11 @@ BadField is Shown {
       :overlaps(other) => "overlaps stated field {other}"
       :bad_modulus => "needs a modulus from 2 up to 2 to the power of its width"
       :bad_step => "needs a step that isn't 0, and is smaller in size than its modulus"
+      :bad_checksum_width => "has the wrong width: a sum has 8 or 16 bits, an xor 8 and a crc16 16"
+      :not_whole_bytes => "is a checksum, so it has to fill whole bytes"
+      :empty_range => "has a range with no bytes"
+      :range_off_frame => "has a range that runs off the frame"
+      :inside_range => "has a byte inside its own range"
     }
 
     "stated field {@index} {why}"
@@ -84,7 +94,7 @@ fn StatedField.to_field(self, frame_size: FrameSize) -> Field fails Problem {
   spans_bytes = @low_bit % 8 + width > 8
   if spans_bytes and @byte_order is none { fail :no_byte_order }
   kind: StatedKind = match @kind {
-    :value(_) => @kind
+    :value(_) | :checksum(_) => @kind
     :counter(counter) => :counter(checked_counter(counter, width))
   }
 
@@ -96,6 +106,7 @@ fn StatedField.to_field(self, frame_size: FrameSize) -> Field fails Problem {
   }
 
   if not (0 <= field.bit(width - 1) < 8 * frame_size) { fail :off_frame }
+  if kind is :checksum(checksum) { check_checksum(checksum, field, frame_size) }
   field
 }
 
@@ -105,4 +116,22 @@ fn checked_counter(counter: StatedCounter, width: Width) -> StatedCounter fails 
   if not (2 <= modulus <= i128(1) << width) { fail :bad_modulus }
   if counter.step == 0 or not (-modulus < counter.step < modulus) { fail :bad_step }
   StatedCounter { ..counter, modulus }
+}
+
+fn check_checksum(checksum: Checksum, field: Field, frame_size: FrameSize) fails Problem {
+  if not can_have_width(checksum.method, field.width) { fail :bad_checksum_width }
+  if field.low_bit % 8 != 0 { fail :not_whole_bytes }
+  if checksum.first_byte > checksum.last_byte { fail :empty_range }
+  if checksum.first_byte < 0 or checksum.last_byte >= frame_size { fail :range_off_frame }
+
+  // It has two bytes at most, so these are all of them.
+  for byte in [field.low_bit / 8, field.bit(field.width - 1) / 8] {
+    if checksum.first_byte <= byte <= checksum.last_byte { fail :inside_range }
+  }
+}
+
+table can_have_width(method: Method, width: Int) -> Bool {
+  :sum or :xor   | 8  => true
+  :sum or :crc16 | 16 => true
+  _              | _  => false
 }

@@ -2,7 +2,7 @@
 import ./layout { Layout }
 import ./profile { Profile }
 import ./signals { layout_of, printed, reports }
-import ./stating { bytes, counter, kinds, stated_layout, value }
+import ./stating { bytes, checksum, counter, kinds, stated_layout, value }
 
 fn refusal(list: [StatedField]) -> Text {
   _ = Profile.with_fields(4, list) catch error { return "{error}" }
@@ -71,6 +71,48 @@ test "a counter's step isn't 0, and is smaller in size than its modulus" {
   expect refusal([field])
     == "stated field 0 needs a step that isn't 0, and is smaller in size than its modulus"
   expect refusal([counter(0, 4, -9, 10), counter(4, 4, 9, 10), counter(8, 4, 15)]) == "accepted"
+}
+
+test "a checksum has a width that suits its method" {
+  method = each(Method.all)
+  width = each(1, 4, 8, 12, 16, 24)
+  is_suited = [(Method.sum, 8), (:sum, 16), (:xor, 8), (:crc16, 16)].has((method, width))
+  expect refusal([checksum(8, width, method, (0, 0), :little_endian)])
+    == if is_suited {
+      "accepted"
+    } else {
+      "stated field 0 has the wrong width: a sum has 8 or 16 bits, an xor 8 and a crc16 16"
+    }
+}
+
+test "a checksum fills whole bytes" {
+  expect refusal([checksum(4, 8, :sum, (2, 3), :little_endian)])
+    == "stated field 0 is a checksum, so it has to fill whole bytes"
+}
+
+test "a checksum's range has at least one byte, and lies inside the frame" {
+  expect refusal([checksum(0, 8, :sum, (2, 1))]) == "stated field 0 has a range with no bytes"
+  range = each((1, 4), (-1, -1), (4, 4), (1, Int.max_value()), (Int.min_value(), -1))
+  expect refusal([checksum(0, 8, :sum, range)])
+    == "stated field 0 has a range that runs off the frame"
+}
+
+test "a checksum lies outside its range" {
+  field = each(
+    checksum(24, 8, :sum, (0, 3)),
+    checksum(8, 8, :xor, (0, 2)),
+    checksum(0, 16, :sum, (1, 3), :little_endian),
+    checksum(16, 16, :sum, (0, 2), :little_endian),
+    checksum(24, 16, :crc16, (0, 2), :big_endian),
+    checksum(8, 16, :crc16, (1, 3), :big_endian),
+  )
+
+  expect refusal([field]) == "stated field 0 has a byte inside its own range"
+}
+
+test "a checksum's range may be on either side of it, and take in other stated fields" {
+  expect refusal([checksum(0, 8, :xor, (1, 3)), checksum(24, 16, :sum, (1, 1), :big_endian)])
+    == "accepted"
 }
 
 test "an empty list gives the same layout as none" {

@@ -1,6 +1,6 @@
 // Short ways for the tests to state fields, and to see what comes of them.
 import ./bits { ByteOrder }
-import ./field { StatedCounter }
+import ./field { Checksum, Method, StatedCounter }
 import ./layout { Layout }
 import ./profile { Profile }
 import ./stated { StatedField }
@@ -18,6 +18,23 @@ pub fn counter(
   byte_order: ByteOrder? = none,
 ) -> StatedField {
   StatedField { low_bit, width, byte_order, kind: :counter(StatedCounter { step, modulus }) }
+}
+
+// `range` is the first byte and the last.
+pub fn checksum(
+  low_bit: Int,
+  width: Int,
+  method: Method,
+  range: (Int, Int),
+  byte_order: ByteOrder? = none,
+) -> StatedField {
+  (first_byte, last_byte) = range
+  StatedField {
+    low_bit,
+    width,
+    byte_order,
+    kind: :checksum(Checksum { method, first_byte, last_byte }),
+  }
 }
 
 // Frames of one byte.
