@@ -1,14 +1,16 @@
 // The patterns that held in every frame of a profile, and what it takes to break one.
 import ./bits { is_set }
-import ./field { Field }
+import ./field { Field, Kind, Stated }
 import ./mirrors { Mirror }
 import ./profile { Profile }
+import ./rules { breaks_rule }
 
 pub type Pattern =
   | constant(ConstantBit)
   | mirror(Mirror)
   | counter(SteadyCounter)
   | toggle(TogglingBit)
+  | stated(Field)  // The rule of a stated counter or checksum, which is in the field's kind.
 
 pub data ConstantBit { bit: Size, is_set: Bool }
 
@@ -28,12 +30,21 @@ Pattern is Shown {
         "bits {counter.field.bits_text()} step by {counter.step}{or_hold}"
       }
       :toggle(toggle) => "bit {toggle.bit} toggles"
+      :stated(field) => "bits {field.bits_text()} {rule_text(field.kind)}"
     }
   }
 }
 
-// The constants, the mirrors, the counters, and then the toggling bits that no step covers. No
-// constant or mirror names a stated bit.
+fn rule_text(kind: Kind) -> Text {
+  match kind {
+    :stated(Stated { kind: :counter(counter), .. }) => "step by {counter}"
+    :stated(Stated { kind: :checksum(checksum), .. }) => "are the {checksum}"
+    else => "have no rule"  // No layout has such a pattern, but a caller can build one.
+  }
+}
+
+// The constants, the mirrors, the guessed counters, the toggling bits that no step covers, and then
+// the stated rules that never missed. No constant or mirror names a stated bit.
 pub fn patterns_of(profile: Profile, fields: [Field]) -> List<Pattern> {
   claim every pattern in result {
     match pattern {
@@ -43,6 +54,7 @@ pub fn patterns_of(profile: Profile, fields: [Field]) -> List<Pattern> {
       :mirror(mirror) => profile.mirrors().has(mirror)
       :counter(counter) => fields.has(counter.field) and counter.has_pace_of_field()
       :toggle(toggle) => needs_toggle(profile, fields, toggle.bit)
+      :stated(field) => fields.has(field) and has_kept_rule(field)
     }
   }
 
@@ -68,6 +80,12 @@ pub fn patterns_of(profile: Profile, fields: [Field]) -> List<Pattern> {
   }
 
   for toggle in toggles_of(profile, fields) { patterns.push(:toggle(toggle)) }
+  for field in fields {
+    if field.kind is :stated(stated) and stated.kind is not :value(_) and stated.misses == 0 {
+      patterns.push(:stated(field))
+    }
+  }
+
   patterns
 }
 
@@ -82,7 +100,7 @@ fn toggles_of(profile: Profile, fields: [Field]) -> List<TogglingBit> {
   for at, field in fields {
     invariant every bit: Int { covered.has(bit) == is_in_steady_counter(fields[..at], bit) }
 
-    if steady_counter(field) is not none { covered.extend(field.bits()) }
+    if has_step_pattern(field) { covered.extend(field.bits()) }
   }
 
   var toggles = List<TogglingBit>()
@@ -91,6 +109,11 @@ fn toggles_of(profile: Profile, fields: [Field]) -> List<TogglingBit> {
   }
 
   toggles
+}
+
+fn has_step_pattern(field: Field) -> Bool {
+  steady_counter(field) is not none
+    or field.kind is :stated(Stated { kind: :counter(_), misses: 0 })
 }
 
 fn steady_counter(field: Field) -> SteadyCounter? {
@@ -115,6 +138,7 @@ internal fn Pattern.is_broken_by(self, previous: List<u8>?, frame: [u8]) -> Bool
     :counter(counter) => previous is some(before) and not counter.allows(before, frame)
     :toggle(toggle) =>
       previous is some(before) and is_set(before, toggle.bit) == is_set(frame, toggle.bit)
+    :stated(field) => breaks_rule(field, previous, frame)
   }
 }
 
@@ -155,6 +179,11 @@ pub spec fn has_counter_for(patterns: [Pattern], field: Field) -> Bool {
   }
 }
 
+// Whether a field is a stated counter or checksum with no misses.
+pub spec fn has_kept_rule(field: Field) -> Bool {
+  field.kind is :stated(Stated { kind: :counter(_) | :checksum(_), misses: 0 })
+}
+
 // Whether no toggling bit is left out.
 pub spec fn has_toggles(patterns: [Pattern], profile: Profile, fields: [Field]) -> Bool {
   every bit in 0..profile.bits.size {
@@ -166,10 +195,12 @@ pub spec fn needs_toggle(profile: Profile, fields: [Field], bit: Int) -> Bool {
   0 <= bit < profile.bits.size and profile.toggles(bit) and not is_in_steady_counter(fields, bit)
 }
 
-// Whether a bit lies in a counter that has a step.
+// Whether a bit lies in a guessed counter that has a step, or a stated one with no misses.
 pub spec fn is_in_steady_counter(fields: [Field], bit: Int) -> Bool {
   any field in fields {
-    field.kind is :counter(:every_frame(_) | :some_frames(_)) and field.covers(bit)
+    field.covers(bit)
+      and (field.kind is :counter(:every_frame(_) | :some_frames(_))
+        or field.kind is :stated(Stated { kind: :counter(_), misses: 0 }))
   }
 }
 
@@ -180,5 +211,6 @@ pub spec fn Pattern.fits(self, size: Int) -> Bool {
     :mirror(mirror) => mirror.source < mirror.bit < 8 * size
     :counter(counter) => counter.field.fits(size) and counter.has_pace_of_field()
     :toggle(toggle) => toggle.bit < 8 * size
+    :stated(field) => field.fits(size)
   }
 }

@@ -405,7 +405,7 @@ spec fn holds_in(pattern: Pattern, frame: [u8]) -> Bool {
   match pattern {
     :constant(constant) => bit_of(frame, constant.bit) == Int(constant.is_set)
     :mirror(mirror) => is_mirrored(mirror, frame)
-    :counter(_) | :toggle(_) => true
+    :counter(_) | :toggle(_) | :stated(_) => true
   }
 }
 
@@ -432,7 +432,7 @@ spec fn moves_by(field: Field, amount: Int, step: Step) -> Bool {
 // A constant or a mirror says nothing about a step.
 spec fn holds_across(pattern: Pattern, step: Step) -> Bool {
   match pattern {
-    :constant(_) | :mirror(_) => true
+    :constant(_) | :mirror(_) | :stated(_) => true
     :counter(counter) => moves_by(counter.field, counter.step, step)
       or (counter.may_hold and moves_by(counter.field, 0, step))
     :toggle(toggle) => step.flipped(toggle.bit)
