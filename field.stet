@@ -23,8 +23,9 @@ pub type Kind =
   // Bits that flip like tossed coins, as those of a checksum do.
   | noise
 
-  // A field that the caller stated. The kinds above are all guessed.
-  | stated(Stated)
+  // A field that the caller stated. The kinds above are all guessed. It's behind a pointer because
+  // its 128-bit numbers would double the size of every field and pattern, and slow the monitor.
+  | stated(Frozen<Stated>)
 
 // A miss is a profiled frame that broke the field's rule.
 pub data Stated { kind: StatedKind, misses: Size = 0 }

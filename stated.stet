@@ -79,7 +79,7 @@ pub fn StatedFields.of(frame_size: FrameSize, list: [StatedField]) -> StatedFiel
 pub fn StatedFields.add(edit self, previous: List<u8>?, frame: [u8]) {
   for edit field in @fields {
     if breaks_rule(field, previous, frame) and edit field.kind is :stated(stated) {
-      stated.misses += 1
+      stated.edit_value(value => value.misses += 1)
     }
   }
 }
@@ -102,7 +102,7 @@ fn StatedField.to_field(self, frame_size: FrameSize) -> Field fails Problem {
     low_bit: @low_bit,
     width,
     byte_order: if spans_bytes { @byte_order } else { none },
-    kind: :stated(Stated { kind }),
+    kind: :stated(Frozen.of(Stated { kind })),
   }
 
   if not (0 <= field.bit(width - 1) < 8 * frame_size) { fail :off_frame }
