@@ -1,5 +1,6 @@
 // The misses of stated counters and checksums.
 import ./bits { ByteOrder }
+import ./layout { Layout }
 import ./profile { Profile }
 import ./signals { pack, signal }
 import ./stating { bytes, checksum, counter, kinds, stated_layout, stated_profile, value }
@@ -100,4 +101,11 @@ test "a 16-bit sum wraps, and leaves out the bytes on both sides of its range" {
 test "a checksum of one byte still prints a range" {
   expect kinds(stated_layout([checksum(0, 8, :xor, (1, 1))], [[9, 9]]))[0]
     == "0-7: stated xor of bytes 1-1"
+}
+
+test "a layout keeps the misses that it was proposed with, while its profile goes on" {
+  var profile = stated_profile(1, [counter(0, 8, 1, 100)], [[[100]]])
+  layout = Layout.propose(profile)
+  profile.add([100])
+  expect layout.fields[0].misses() == 1 and misses(profile) == [2]
 }
