@@ -20,7 +20,7 @@ pub fn field_from(
   require low_bit < profile.bits.size, room >= 1
 
   claim result.low_bit == low_bit and result.width <= room and is_honest(result, profile)
-  claim has_right_number(result, profile)
+  claim has_right_number(result, profile) and result.kind is not :stated(_)
   claim if result.byte_order is some(own) { own == order } else { low_bit % 8 + result.width <= 8 }
 
   if profile.is_constant(low_bit) { return constant_from(profile, low_bit, room) }
@@ -47,7 +47,8 @@ fn constant_from(profile: Profile, low_bit: Size, room: Int) -> Field {
   require low_bit < profile.bits.size, profile.is_constant(low_bit), room >= 1
 
   claim result.low_bit == low_bit and result.byte_order is none and low_bit % 8 + result.width <= 8
-  claim result.width <= room and is_honest(result, profile) and has_right_number(result, profile)
+  claim result.width <= room and result.kind is :constant(_)
+  claim is_honest(result, profile) and has_right_number(result, profile)
 
   var width = 0, value: u8 = 0
   while width < room and low_bit % 8 + width < 8 and profile.is_constant(low_bit + width) {
@@ -115,7 +116,7 @@ fn can_extend(joints: [Joint], bond: Bond) -> Bool {
 fn number_kind(joints: [Joint]) -> Kind? {
   require joints.size < max_width
 
-  claim result is not some(:constant(_))
+  claim result is not some(:constant(_) | :stated(_))
   claim if result is some(:counter(pace)) { is_pace_of(pace, joints.map(joint => joint.link)) }
 
   bottom = try joints.first()
@@ -131,6 +132,11 @@ fn number_kind(joints: [Joint]) -> Kind? {
   // Status flags often change together, and without a carry nothing says that they're a number.
   if not bottom.link.is_busy() { return none }
   if joints.any(joint => joint.bond is :twin) { measured } else { :noise }
+}
+
+// Whether a field was guessed, and what it says is what the tallies give.
+pub spec fn is_sound_guess(field: Field, profile: Profile) -> Bool {
+  field.kind is not :stated(_) and is_honest(field, profile) and has_right_number(field, profile)
 }
 
 // Whether a constant field has only constant bits, and any other field has none.

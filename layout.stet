@@ -2,10 +2,12 @@
 import unicode
 import ./bits { ByteOrder, FrameSize, rank }
 import ./byte_orders { byte_orders }
-import ./classify { field_from, has_right_number, is_honest }
+import ./classify { field_from, is_sound_guess }
 import ./field { Field, Kind }
 import ./mirrors { Mirror }
-import ./pattern { Pattern, has_constants_and_steps, has_toggles, patterns_of }
+import ./pattern {
+  Pattern, has_constants_and_steps, has_kept_rules, has_mirrors, has_toggles, patterns_of,
+}
 import ./profile { Profile }
 
 pub type Layout {
@@ -72,8 +74,12 @@ pub fn Layout.propose(profile: Profile) -> Layout fails NoFrames {
   claim if succeeds { result.patterns == patterns_of(profile, result.fields) }
   claim if succeeds {
     every field in result.fields {
-      is_honest(field, profile) and has_right_number(field, profile)
+      is_sound_guess(field, profile) or profile.stated.fields.has(field)
     }
+  }
+
+  claim if succeeds {
+    every field in profile.stated.fields { result.fields.has(field) }
   }
 
   // These follow from the claims on `patterns_of`, but the laws are quicker to prove from here.
@@ -81,11 +87,9 @@ pub fn Layout.propose(profile: Profile) -> Layout fails NoFrames {
     has_constants_and_steps(result.patterns, profile, result.fields)
   }
 
-  claim if succeeds {
-    every mirror in result.mirrors { result.patterns.has(:mirror(mirror)) }
-  }
-
+  claim if succeeds { has_mirrors(result.patterns, profile) }
   claim if succeeds { has_toggles(result.patterns, profile, result.fields) }
+  claim if succeeds { has_kept_rules(result.patterns, result.fields) }
 
   if profile.frame_count == 0 { fail NoFrames {} }
   orders = byte_orders(profile)
@@ -93,8 +97,16 @@ pub fn Layout.propose(profile: Profile) -> Layout fails NoFrames {
   for byte, order in orders {
     invariant byte < orders.size or start == byte
     invariant every bit: Int {
-      fields.count(field => field.covers(bit)) == Int(0 <= bit < 8 * start)
+      fields.count(field => field.covers(bit))
+        == Int(0 <= bit < 8 * start or profile.stated.has(bit))
     }
+
+    invariant every field in fields {
+      field.fits(profile.frame_size)
+        and (is_sound_guess(field, profile) or profile.stated.fields.has(field))
+    }
+
+    invariant every field in profile.stated.fields { fields.has(field) }
 
     if orders.get(byte + 1) == order { continue }
     fields.append(divide(profile, start, byte + 1, order))
@@ -118,19 +130,33 @@ pub fn Layout.byte_order(self) -> ByteOrder? {
 fn divide(profile: Profile, start: Size, end: Size, order: ByteOrder) -> List<Field> {
   require start < end <= profile.frame_size
 
-  claim every field in result { field.fits(profile.frame_size) }
   claim every field in result {
-    is_honest(field, profile) and has_right_number(field, profile)
+    field.fits(profile.frame_size) and is_sound_guess(field, profile)
   }
 
   claim every bit: Int {
-    result.count(field => field.covers(bit)) == Int(8 * start <= bit < 8 * end)
+    result.count(field => field.covers(bit))
+      == Int(8 * start <= bit < 8 * end and not profile.stated.has(bit))
   }
 
   lowest = rank(8 * if order is :little_endian { start } else { end - 1 }, order)
   limit = lowest + 8 * (end - start)
   var fields = List<Field>(), gap_start = lowest, below: Kind? = none
   for at in lowest..limit {
+    invariant lowest <= gap_start <= at
+    invariant every field in fields {
+      field.fits(profile.frame_size) and is_sound_guess(field, profile)
+    }
+
+    invariant every bit: Int {
+      if gap_start <= rank(bit, order) < at { not profile.stated.has(bit) }
+    }
+
+    invariant every bit: Int {
+      fields.count(field => field.covers(bit))
+        == Int(lowest <= rank(bit, order) < gap_start and not profile.stated.has(bit))
+    }
+
     stated = profile.stated.field_at(rank(at, order)) else continue
     fields.append(divide_gap(profile, gap_start, at, order, below))
     below = stated.kind
@@ -150,6 +176,19 @@ fn divide_gap(
   order: ByteOrder,
   below: Kind?,
 ) -> List<Field> {
+  proved require lowest <= limit
+  proved require every bit: Int {
+    if lowest <= rank(bit, order) < limit { 0 <= bit < profile.bits.size }
+  }
+
+  claim every field in result {
+    field.fits(profile.frame_size) and is_sound_guess(field, profile)
+  }
+
+  claim every bit: Int {
+    result.count(field => field.covers(bit)) == Int(lowest <= rank(bit, order) < limit)
+  }
+
   var fields = List<Field>(), at = lowest
   while at < limit {
     invariant every bit: Int {

@@ -3,7 +3,7 @@ import ./bits { is_set }
 import ./field { Field, Kind, Stated }
 import ./mirrors { Mirror }
 import ./profile { Profile }
-import ./rules { breaks_rule }
+import ./rules { breaks_rule, is_checkable }
 
 pub type Pattern =
   | constant(ConstantBit)
@@ -50,8 +50,9 @@ pub fn patterns_of(profile: Profile, fields: [Field]) -> List<Pattern> {
     match pattern {
       :constant(constant) => constant.bit < profile.bits.size
         and profile.is_constant(constant.bit)
+        and not profile.stated.has(constant.bit)
         and constant.is_set == (profile.bits[constant.bit].sets > 0)
-      :mirror(mirror) => profile.mirrors().has(mirror)
+      :mirror(mirror) => profile.mirrors().has(mirror) and not names_stated_bit(mirror, profile)
       :counter(counter) => fields.has(counter.field) and counter.has_pace_of_field()
       :toggle(toggle) => needs_toggle(profile, fields, toggle.bit)
       :stated(field) => fields.has(field) and has_kept_rule(field)
@@ -60,8 +61,9 @@ pub fn patterns_of(profile: Profile, fields: [Field]) -> List<Pattern> {
 
   // None is left out.
   claim has_constants_and_steps(result, profile, fields)
-  claim every mirror in profile.mirrors() { result.has(:mirror(mirror)) }
+  claim has_mirrors(result, profile)
   claim has_toggles(result, profile, fields)
+  claim has_kept_rules(result, fields)
 
   var patterns = List<Pattern>()
   for bit, counts in profile.bits {
@@ -154,14 +156,14 @@ pub spec fn SteadyCounter.has_pace_of_field(self) -> Bool {
   @field.kind == :counter(if @may_hold { :some_frames(@step) } else { :every_frame(@step) })
 }
 
-// Whether no constant bit or step is left out.
+// Whether no guessed constant bit or step is left out.
 pub spec fn has_constants_and_steps(
   patterns: [Pattern],
   profile: Profile,
   fields: [Field],
 ) -> Bool {
   has_constants = every bit, counts in profile.bits {
-    if profile.is_constant(bit) {
+    if profile.is_constant(bit) and not profile.stated.has(bit) {
       patterns.has(:constant(ConstantBit { bit, is_set: counts.sets > 0 }))
     }
   }
@@ -177,6 +179,24 @@ pub spec fn has_counter_for(patterns: [Pattern], field: Field) -> Bool {
     :counter(:some_frames(step)) =>
       patterns.has(:counter(SteadyCounter { field, step, may_hold: true }))
     else => true
+  }
+}
+
+// Whether no mirror between guessed bits is left out.
+pub spec fn has_mirrors(patterns: [Pattern], profile: Profile) -> Bool {
+  every mirror in profile.mirrors() {
+    names_stated_bit(mirror, profile) or patterns.has(:mirror(mirror))
+  }
+}
+
+pub spec fn names_stated_bit(mirror: Mirror, profile: Profile) -> Bool {
+  profile.stated.has(mirror.bit) or profile.stated.has(mirror.source)
+}
+
+// Whether no stated rule that never missed is left out.
+pub spec fn has_kept_rules(patterns: [Pattern], fields: [Field]) -> Bool {
+  every field in fields {
+    if has_kept_rule(field) { patterns.has(:stated(field)) }
   }
 }
 
@@ -212,6 +232,6 @@ pub spec fn Pattern.fits(self, size: Int) -> Bool {
     :mirror(mirror) => mirror.source < mirror.bit < 8 * size
     :counter(counter) => counter.field.fits(size) and counter.has_pace_of_field()
     :toggle(toggle) => toggle.bit < 8 * size
-    :stated(field) => field.fits(size)
+    :stated(field) => is_checkable(field, size)
   }
 }

@@ -2,7 +2,9 @@
 import ./bits { ByteOrder, FrameSize, WrongSize, is_set }
 import ./field { Field }
 import ./mirrors { Groups, Mirror }
-import ./stated { BadField, StatedField, StatedFields }
+import ./stated {
+  BadField, StatedField, StatedFields, are_as_stated, is_acceptable, is_miss_counted,
+}
 
 // A rise is a flip from 0 to 1, and a fall is a flip from 1 to 0.
 pub data BitCounts { sets: Size = 0, rises: Size = 0, falls: Size = 0 }
@@ -40,7 +42,7 @@ pub type Profile {
   // The frame that the next one will be compared with. It's none at the start and after a break.
   pub readonly previous: List<u8>?,
 }
-  claim @bits.size == 8 * @frame_size
+  claim @bits.size == 8 * @frame_size and @stated.frame_size == @frame_size
   claim @pairs.size == @bits.size - 1 and @big_endian_pairs.size == @frame_size - 1
   claim if @groups is some(groups) { groups.first_frame.size == @frame_size }
   claim (@groups is none) == (@frame_count == 0)
@@ -73,6 +75,16 @@ pub fn Profile.new(frame_size: FrameSize) -> Profile {
 
 // Starts a profile with the fields that the caller knows, in any order.
 pub fn Profile.with_fields(frame_size: FrameSize, fields: [StatedField]) -> Profile fails BadField {
+  claim never panics
+  claim fails == not is_acceptable(fields, frame_size)
+  claim if succeeds { are_as_stated(result.stated_fields(), fields) }
+  claim if succeeds {
+    every field in result.stated_fields() { field.misses() == 0 }
+  }
+
+  // So whatever is proved of a profile with an empty list is true of a new one.
+  claim if fields.is_empty() { succeeds and identical(result, Profile.new(frame_size)) }
+
   stated = StatedFields.of(frame_size, fields)
   Profile { ..Profile.new(frame_size), stated }
 }
@@ -115,6 +127,13 @@ pub fn Profile.add(edit self, frame: [u8]) fails WrongSize {
         8 * byte + 15,
         8 * byte,
       )
+    }
+  }
+
+  claim @stated.fields.size == old @stated.fields.size
+  claim if succeeds {
+    every at, field in @stated.fields {
+      is_miss_counted(old @stated.fields[at], field, old @previous, frame)
     }
   }
 

@@ -1,10 +1,10 @@
 // The laws about whole streams. This file is only here for its proofs, and the package's users
 // can't import it.
-part proofs/counters, proofs/hangs, proofs/steady
+part proofs/counters, proofs/hangs, proofs/misses, proofs/steady
 
 import ./bits { ByteOrder, FrameSize, bit_of, rank }
 import ./classify { are_links_of, ever_set, has_right_number }
-import ./field { Field, Pace }
+import ./field { Field, Pace, Stated }
 import ./layout { Layout }
 import ./links { Link }
 import ./mirrors { Mirror }
@@ -12,45 +12,74 @@ import ./monitor { Monitor }
 import ./pace { digit_at, fits_addition, is_pace_of, is_step_of, low_step }
 import ./pattern { ConstantBit, Pattern, TogglingBit, has_counter_for, is_in_steady_counter }
 import ./profile { BitCounts, PairCounts, Profile }
+import ./rules { is_checkable, is_miss }
+import ./stated { StatedField, are_alike, are_as_stated, is_acceptable, is_as_stated }
 
 // Anything that a caller can do to a profile. A frame may have any size.
 pub type Event = frame(List<u8>) | break_in_stream
 
-pub fn profile_of(size: FrameSize, events: [Event]) -> Profile {
-  claim result.frame_size == size
-  claim result.frame_count == frames_in(size, events).size
-  claim every bit in 0..8 * size {
-    result.bits[bit].sets == frames_in(size, events).count(frame => bit_of(frame, bit) == 1)
-  }
-
-  claim result.step_count == steps_in(size, events).size
-  claim every bit in 0..8 * size {
-    are_flips_exact(result.bits[bit], steps_in(size, events), bit)
-  }
-
-  claim every bit in 0..8 * size {
-    result.bits[bit].flips() == steps_in(size, events).count(step => step.flipped(bit))
-  }
-
-  claim every order: ByteOrder {
+// With an empty list, `Profile.with_fields` is proved to be `Profile.new`, so the laws cover both.
+pub fn profile_of(size: FrameSize, stated: [StatedField], events: [Event]) -> Profile {
+  claim fails == not is_acceptable(stated, size)
+  claim if succeeds { result.frame_size == size }
+  claim if succeeds { result.frame_count == frames_in(size, events).size }
+  claim if succeeds {
     every bit in 0..8 * size {
-      is_pair_exact(
-        result.pair_above(bit, order),
-        steps_in(size, events),
-        size,
-        bit,
-        neighbor_above(bit, order),
-      )
+      result.bits[bit].sets == frames_in(size, events).count(frame => bit_of(frame, bit) == 1)
     }
   }
 
-  claim every frame in frames_in(size, events) { result.mirrors_hold_in(frame) }
-  claim every mirror: Mirror {
-    if always_mirrored(frames_in(size, events), size, mirror) { result.allows(mirror) }
+  claim if succeeds { result.step_count == steps_in(size, events).size }
+  claim if succeeds {
+    every bit in 0..8 * size {
+      are_flips_exact(result.bits[bit], steps_in(size, events), bit)
+    }
   }
 
-  var profile = Profile.new(size)
+  claim if succeeds {
+    every bit in 0..8 * size {
+      result.bits[bit].flips() == steps_in(size, events).count(step => step.flipped(bit))
+    }
+  }
+
+  claim if succeeds {
+    every order: ByteOrder {
+      every bit in 0..8 * size {
+        is_pair_exact(
+          result.pair_above(bit, order),
+          steps_in(size, events),
+          size,
+          bit,
+          neighbor_above(bit, order),
+        )
+      }
+    }
+  }
+
+  claim if succeeds {
+    every frame in frames_in(size, events) { result.mirrors_hold_in(frame) }
+  }
+
+  claim if succeeds {
+    every mirror: Mirror {
+      if always_mirrored(frames_in(size, events), size, mirror) { result.allows(mirror) }
+    }
+  }
+
+  // Each stated field's misses are exact.
+  claim if succeeds { are_as_stated(result.stated_fields(), stated) }
+  claim if succeeds {
+    every field in result.stated_fields() { has_exact_misses(field, size, events) }
+  }
+
+  var profile = Profile.with_fields(size, stated)
+  spec fresh = profile.stated.fields
   for at, event in events {
+    invariant profile.stated.fields.size == fresh.size
+    invariant every index, field in profile.stated.fields {
+      are_alike(field, fresh[index]) and has_exact_misses(field, size, events[..at])
+    }
+
     invariant profile.frame_size == size
     invariant profile.frame_count == frames_in(size, events[..at]).size
     invariant profile.previous == latest_in(size, events[..at])
@@ -85,24 +114,78 @@ pub fn profile_of(size: FrameSize, events: [Event]) -> Profile {
       if always_mirrored(frames_in(size, events[..at]), size, mirror) { profile.allows(mirror) }
     }
 
+    spec before = profile.stated.fields
     match event {
       :frame(frame) => profile.add(frame) catch _ {}
       :break_in_stream => profile.mark_break()
+    }
+
+    // The proof about pairs is much quicker with the step's two frames at hand.
+    prove if event is :frame(after)
+        and after.size == size
+        and latest_in(size, events[..at]) is some(last) {
+      steps_in(size, events[..at + 1])
+        == steps_in(size, events[..at]) + [Step { before: last, after }]
+    } else {
+      steps_in(size, events[..at + 1]) == steps_in(size, events[..at])
+    }
+
+    prove every index, field in profile.stated.fields {
+      has_exact_misses(field, size, events[..at + 1])
+    } by {
+      alike_miss_as_often(before[index], field, size, events[..at + 1])
     }
   }
 
   profile
 }
 
-// A bit is in a constant field exactly if it has the same value in every frame.
-pub fn layout_of(size: FrameSize, events: [Event]) -> Layout {
+pub fn layout_of(size: FrameSize, stated: [StatedField], events: [Event]) -> Layout {
   spec frames = frames_in(size, events)
 
-  claim fails == frames.is_empty()
+  claim fails == (not is_acceptable(stated, size) or frames.is_empty())
+
+  // Each stated field is there as it was stated, and no other field is said to be stated.
+  claim if succeeds {
+    every given in stated {
+      any field in result.fields { is_as_stated(field, given) }
+    }
+  }
+
+  claim if succeeds {
+    every field in result.fields {
+      if field.kind is :stated(_) {
+        has_exact_misses(field, size, events) and any given in stated { is_as_stated(field, given) }
+      }
+    }
+  }
+
+  claim if succeeds {
+    every field in result.fields {
+      if field.misses() is some(misses) {
+        misses == misses_in(field, size, events)
+      } else {
+        field.kind is not :stated(_)
+      }
+    }
+  }
+
+  // A stated rule is a pattern exactly if no frame broke it.
+  claim if succeeds {
+    every field in result.fields {
+      result.patterns.has(:stated(field))
+        == (field.kind is :stated(Stated { kind: :counter(_) | :checksum(_), .. })
+          and misses_in(field, size, events) == 0)
+    }
+  }
+
+  // A guessed bit is in a constant field exactly if it has the same value in every frame.
   claim if succeeds {
     every field in result.fields {
       every bit in 0..8 * size {
-        if field.covers(bit) { (field.kind is :constant(_)) == never_changed(frames, bit) }
+        if field.covers(bit) and field.kind is not :stated(_) {
+          (field.kind is :constant(_)) == never_changed(frames, bit)
+        }
       }
     }
   }
@@ -146,17 +229,35 @@ pub fn layout_of(size: FrameSize, events: [Event]) -> Layout {
     }
   }
 
-  // The patterns include every bit that never changed, and each of the layout's mirrors and steps.
+  // No constant or mirror that names a stated bit is a pattern.
+  claim if succeeds {
+    every pattern in result.patterns {
+      match pattern {
+        :constant(constant) => not is_stated(stated, constant.bit)
+        :mirror(mirror) => result.mirrors.has(mirror)
+          and not is_stated(stated, mirror.bit)
+          and not is_stated(stated, mirror.source)
+        :counter(_) | :toggle(_) => true
+        :stated(field) => result.fields.has(field)
+      }
+    }
+  }
+
+  // The patterns include every other bit that never changed, every other mirror, and each step.
   claim if succeeds {
     every bit in 0..8 * size {
-      if never_changed(frames, bit) {
+      if never_changed(frames, bit) and not is_stated(stated, bit) {
         result.patterns.has(:constant(ConstantBit { bit, is_set: bit_of(frames[0], bit) == 1 }))
       }
     }
   }
 
   claim if succeeds {
-    every mirror in result.mirrors { result.patterns.has(:mirror(mirror)) }
+    every mirror in result.mirrors {
+      is_stated(stated, mirror.bit)
+        or is_stated(stated, mirror.source)
+        or result.patterns.has(:mirror(mirror))
+    }
   }
 
   claim if succeeds {
@@ -172,7 +273,8 @@ pub fn layout_of(size: FrameSize, events: [Event]) -> Layout {
     }
   }
 
-  profile = profile_of(size, events)
+  profile = profile_of(size, stated, events)
+  prove every bit: Int { profile.stated.has(bit) == is_stated(stated, bit) }
   prove every bit in 0..8 * size { profile.is_constant(bit) == never_changed(frames, bit) }
   prove every bit in 0..8 * size {
     if not frames.is_empty() and never_changed(frames, bit) {
@@ -219,8 +321,8 @@ proof fn constant_is_read(profile: Profile, field: Field, frame: [u8], count: In
 }
 
 // Each pattern that a monitor checks held in every frame and every step that was profiled.
-pub fn monitor_of(size: FrameSize, events: [Event]) -> Monitor {
-  claim fails == frames_in(size, events).is_empty()
+pub fn monitor_of(size: FrameSize, stated: [StatedField], events: [Event]) -> Monitor {
+  claim fails == (not is_acceptable(stated, size) or frames_in(size, events).is_empty())
   claim if succeeds {
     every pattern in result.patterns {
       every frame in frames_in(size, events) { holds_in(pattern, frame) }
@@ -233,19 +335,44 @@ pub fn monitor_of(size: FrameSize, events: [Event]) -> Monitor {
     }
   }
 
-  Monitor.new(layout_of(size, events))
+  layout = layout_of(size, stated, events)
+  prove every field in layout.fields {
+    if layout.patterns.has(:stated(field)) {
+      every frame in frames_in(size, events) { not is_miss(field, none, frame) }
+        and every step in steps_in(size, events) { not is_miss(field, step.before, step.after) }
+    }
+  } by {
+    rule_held(field, size, events)
+  }
+
+  Monitor.new(layout)
 }
 
 // What a new monitor reports when an instrument hangs, and sends the same frame again.
-pub fn report_of_hang(size: FrameSize, events: [Event], frame: [u8]) -> List<Pattern> {
-  claim fails == (frames_in(size, events).is_empty() or frame.size != size)
+pub fn report_of_hang(
+  size: FrameSize,
+  stated: [StatedField],
+  events: [Event],
+  frame: [u8],
+) -> List<Pattern> {
+  claim fails
+    == (not is_acceptable(stated, size) or frames_in(size, events).is_empty() or frame.size != size)
 
   // If any bit had always flipped, the hang is noticed, whatever that bit was taken for.
   claim every bit in 0..8 * size {
     if succeeds and always_flipped(steps_in(size, events), bit) { not result.is_empty() }
   }
 
-  layout = layout_of(size, events)
+  layout = layout_of(size, stated, events)
+  prove every field in layout.fields {
+    if field.kind is :stated(Stated { kind: :counter(_), misses: 0 }) {
+      layout.patterns.has(:stated(field)) and is_miss(field, frame, frame)
+    }
+  } by {
+    prove layout.patterns.has(:stated(field))
+    hang_misses(field, size, frame)
+  }
+
   prove every field in layout.fields {
     every bit in 0..8 * size {
       if field.covers(bit) and always_flipped(steps_in(size, events), bit) {
@@ -319,8 +446,8 @@ pub fn check_frame(edit monitor: Monitor, frame: [u8]) -> List<Pattern> {
 }
 
 // The laws are written in terms of these definitions, and of `bit_of`, `Field.covers`,
-// `Field.value_in`, `has_counter_for` and `is_in_steady_counter`. None of them calls the package's
-// code.
+// `Field.value_in`, `has_counter_for`, `is_in_steady_counter`, `is_miss`, `is_acceptable` and
+// `is_as_stated`. None of them calls the package's code.
 
 // The frames that have the right size.
 spec fn frames_in(size: Int, events: [Event]) -> [List<u8>] {
@@ -333,6 +460,25 @@ spec fn frames_in(size: Int, events: [Event]) -> [List<u8>] {
 spec fn latest_in(size: Int, events: [Event]) -> List<u8>? {
   :frame(frame) = try events.last() else return none
   if frame.size == size { frame } else { latest_in(size, events[..events.size - 1]) }
+}
+
+// How many of the frames of the right size broke a stated field's rule.
+spec fn misses_in(field: Field, size: Int, events: [Event]) -> Int {
+  claim result >= 0
+
+  last = events.last() else return 0
+  earlier = events[..events.size - 1]
+  misses_in(field, size, earlier) + Int(
+    last is :frame(frame) and frame.size == size and is_miss(field, latest_in(size, earlier), frame)
+  )
+}
+
+spec fn has_exact_misses(field: Field, size: Int, events: [Event]) -> Bool {
+  field.kind is :stated(stated) and stated.misses == misses_in(field, size, events)
+}
+
+spec fn is_stated(stated: [StatedField], bit: Int) -> Bool {
+  any given in stated { given.covers(bit) }
 }
 
 // Two frames in a row, with no break between them.
@@ -400,12 +546,13 @@ spec fn always_mirrored(frames: [List<u8>], size: Int, mirror: Mirror) -> Bool {
   mirror.source < mirror.bit < 8 * size and every frame in frames { is_mirrored(mirror, frame) }
 }
 
-// A counter or a toggling bit says nothing about a single frame.
+// A guessed counter or a toggling bit says nothing about a single frame.
 spec fn holds_in(pattern: Pattern, frame: [u8]) -> Bool {
   match pattern {
     :constant(constant) => bit_of(frame, constant.bit) == Int(constant.is_set)
     :mirror(mirror) => is_mirrored(mirror, frame)
-    :counter(_) | :toggle(_) | :stated(_) => true
+    :counter(_) | :toggle(_) => true
+    :stated(field) => not is_miss(field, none, frame)
   }
 }
 
@@ -432,10 +579,11 @@ spec fn moves_by(field: Field, amount: Int, step: Step) -> Bool {
 // A constant or a mirror says nothing about a step.
 spec fn holds_across(pattern: Pattern, step: Step) -> Bool {
   match pattern {
-    :constant(_) | :mirror(_) | :stated(_) => true
+    :constant(_) | :mirror(_) => true
     :counter(counter) => moves_by(counter.field, counter.step, step)
       or (counter.may_hold and moves_by(counter.field, 0, step))
     :toggle(toggle) => step.flipped(toggle.bit)
+    :stated(field) => not is_miss(field, step.before, step.after)
   }
 }
 

@@ -1,7 +1,7 @@
 // The fields that a caller knows, and the terms that they have to meet.
 import ./bits { ByteOrder, FrameSize }
 import ./field { Checksum, Field, Method, Stated, StatedCounter, StatedKind, Width, max_width }
-import ./rules { breaks_rule }
+import ./rules { breaks_rule, is_checkable, is_miss }
 
 // A field as the caller writes it. Its numbers are checked when a profile is started with it.
 pub data StatedField {
@@ -57,18 +57,53 @@ pub type StatedFields {
   // For each stated bit, the index of its field.
   owners: Map<Int, Size> = Map(),
 }
+  claim every field in @fields { is_checkable(field, @frame_size) }
+  claim every bit: Int {
+    @fields.count(field => field.covers(bit)) == Int(@owners.has(bit))
+  }
+  claim every bit, index in @owners { 0 <= bit < 8 * @frame_size and index < @fields.size }
 
 pub fn StatedFields.new(frame_size: FrameSize) -> StatedFields { StatedFields { frame_size } }
 
 pub fn StatedFields.of(frame_size: FrameSize, list: [StatedField]) -> StatedFields fails BadField {
+  claim never panics
+  claim fails == not is_acceptable(list, frame_size)
+  claim if succeeds {
+    result.frame_size == frame_size and are_as_stated(result.fields, list)
+  }
+
+  claim if succeeds {
+    every field in result.fields { field.misses() == 0 }
+  }
+
+  claim if list.is_empty() { succeeds and identical(result, StatedFields.new(frame_size)) }
+
   var fields = List<Field>(), owners = Map<Int, Size>()
   for index, stated in list {
-    field = stated.to_field(frame_size) catch problem { fail BadField { index, problem } }
-    for bit in field.bits() {
-      if owners.get(bit) is some(other) { fail BadField { index, problem: :overlaps(other) } }
-      owners[bit] = index
+    invariant are_as_stated(fields, list[..index]) and is_acceptable(list[..index], frame_size)
+    invariant every field in fields { is_checkable(field, frame_size) and field.misses() == 0 }
+    invariant every bit: Int {
+      fields.count(field => field.covers(bit)) == Int(owners.has(bit))
     }
 
+    invariant every bit, owner in owners {
+      0 <= bit < 8 * frame_size and owner < index and list[owner].covers(bit)
+    }
+
+    invariant every earlier in 0..index {
+      every bit: Int {
+        if list[earlier].covers(bit) { owners.has(bit) }
+      }
+    }
+
+    invariant index > 0 or identical(owners, Map<Int, Size>())
+
+    field = stated.to_field(frame_size) catch problem { fail BadField { index, problem } }
+    if owner_of_any(owners, field) is some(other) {
+      fail BadField { index, problem: :overlaps(other) }
+    }
+
+    mark_owner(edit owners, field, index)
     fields.push(field)
   }
 
@@ -77,6 +112,11 @@ pub fn StatedFields.of(frame_size: FrameSize, list: [StatedField]) -> StatedFiel
 
 // Counts a miss for each field whose rule the frame breaks.
 pub fn StatedFields.add(edit self, previous: List<u8>?, frame: [u8]) {
+  require frame.size == @frame_size, previous is none or previous?.size == frame.size
+
+  claim @frame_size == old @frame_size and @fields.size == old @fields.size
+  claim every at, field in @fields { is_miss_counted(old @fields[at], field, previous, frame) }
+
   for edit field in @fields {
     if breaks_rule(field, previous, frame) and edit field.kind is :stated(stated) {
       stated.edit_value(value => value.misses += 1)
@@ -88,7 +128,44 @@ pub fn StatedFields.has(self, bit: Int) -> Bool { @owners.has(bit) }
 
 pub fn StatedFields.field_at(self, bit: Int) -> Field? { @fields[try @owners.get(bit)] }
 
+fn owner_of_any(owners: Map<Int, Size>, field: Field) -> Size? {
+  claim if result is some(owner) {
+    any bit: Int { field.covers(bit) and owners.get(bit) == owner }
+  }
+
+  claim if result is none {
+    every bit: Int { not (field.covers(bit) and owners.has(bit)) }
+  }
+
+  field.bits().filter_map(bit => owners.get(bit)).first()
+}
+
+fn mark_owner(edit owners: Map<Int, Size>, field: Field, index: Size) {
+  claim every bit: Int {
+    owners.get(bit) == if field.covers(bit) { some(index) } else { (old owners).get(bit) }
+  }
+
+  bits = field.bits()
+  for at, bit in bits {
+    invariant every other: Int {
+      owners.get(other) == if bits[..at].has(other) { some(index) } else { (old owners).get(other) }
+    }
+
+    owners[bit] = index
+  }
+}
+
 fn StatedField.to_field(self, frame_size: FrameSize) -> Field fails Problem {
+  claim never panics
+  claim fails == not @meets_terms(frame_size)
+  claim if succeeds {
+    is_as_stated(result, self) and result.misses() == 0 and is_checkable(result, frame_size)
+  }
+
+  claim if succeeds {
+    every bit: Int { result.covers(bit) == @covers(bit) }
+  }
+
   width = Width.of(@width) else fail :bad_width
   if not (0 <= @low_bit < 8 * frame_size) { fail :off_frame }
   spans_bytes = @low_bit % 8 + width > 8
@@ -134,4 +211,89 @@ table can_have_width(method: Method, width: Int) -> Bool {
   :sum or :xor   | 8  => true
   :sum or :crc16 | 16 => true
   _              | _  => false
+}
+
+// Whether each field meets the terms for frames of this many bytes, and no two share a bit.
+pub spec fn is_acceptable(list: [StatedField], size: Int) -> Bool {
+  every at, stated in list {
+    stated.meets_terms(size) and every earlier in 0..at {
+      every bit: Int { not (stated.covers(bit) and list[earlier].covers(bit)) }
+    }
+  }
+}
+
+spec fn StatedField.meets_terms(self, size: Int) -> Bool {
+  if not (1 <= @width <= 64) or (@spans_bytes() and @byte_order is none) { return false }
+  (first, last) = @byte_range()
+  0 <= first and last < size and match @kind {
+    :value(_) => true
+    :counter(counter) => {
+      modulus = counter.modulus else (1 << @width)
+      2 <= modulus <= 1 << @width and 0 < max(counter.step, -counter.step) < modulus
+    }
+    :checksum(checksum) => 0 <= checksum.first_byte <= checksum.last_byte < size
+      and (last < checksum.first_byte or checksum.last_byte < first)
+      and @width == 8 * (last - first + 1)
+      and match checksum.method {
+        :sum => @width == 8 or @width == 16
+        :xor => @width == 8
+        :crc16 => @width == 16
+      }
+  }
+}
+
+spec fn StatedField.spans_bytes(self) -> Bool { @low_bit.floor_mod(8) + @width > 8 }
+
+// The first and the last of the bytes that the field has bits in.
+spec fn StatedField.byte_range(self) -> (Int, Int) {
+  low = @low_bit.floor_div(8)
+  others = (@low_bit.floor_mod(8) + @width - 1).floor_div(8)
+  if @byte_order is :big_endian { (low - others, low) } else { (low, low + others) }
+}
+
+pub spec fn StatedField.covers(self, bit: Int) -> Bool {
+  bytes_up = if @byte_order is :big_endian {
+    @low_bit.floor_div(8) - bit.floor_div(8)
+  } else {
+    bit.floor_div(8) - @low_bit.floor_div(8)
+  }
+
+  0 <= 8 * bytes_up + bit.floor_mod(8) - @low_bit.floor_mod(8) < @width
+}
+
+pub spec fn are_as_stated(fields: [Field], list: [StatedField]) -> Bool {
+  fields.size == list.size and every at, field in fields { is_as_stated(field, list[at]) }
+}
+
+// A field within one byte has no order, and a counter's modulus is filled in.
+pub spec fn is_as_stated(field: Field, stated: StatedField) -> Bool {
+  :stated(found) = field.kind else return false
+  field.low_bit == stated.low_bit
+    and field.width == stated.width
+    and field.byte_order == (if stated.spans_bytes() { stated.byte_order } else { none })
+    and if stated.kind is :counter(StatedCounter { step, modulus: none }) {
+      found.kind is :counter(counter)
+        and counter.step == step
+        and counter.modulus is some(modulus)
+        and modulus == 1 << field.width
+    } else {
+      found.kind == stated.kind
+    }
+}
+
+// Whether two stated fields differ in nothing but their misses.
+pub spec fn are_alike(field: Field, other: Field) -> Bool {
+  field.low_bit == other.low_bit
+    and field.width == other.width
+    and field.byte_order == other.byte_order
+    and field.kind is :stated(one)
+    and other.kind is :stated(another)
+    and one.kind == another.kind
+}
+
+pub spec fn is_miss_counted(was: Field, now: Field, previous: List<u8>?, frame: [u8]) -> Bool {
+  are_alike(was, now)
+    and was.kind is :stated(before)
+    and now.kind is :stated(after)
+    and after.misses == before.misses + Int(is_miss(was, previous, frame))
 }
