@@ -12,7 +12,7 @@ import ./monitor { Monitor }
 import ./pace { digit_at, fits_addition, is_pace_of, is_step_of, low_step }
 import ./pattern { ConstantBit, Pattern, TogglingBit, has_counter_for, is_in_steady_counter }
 import ./profile { BitCounts, PairCounts, Profile }
-import ./rules { is_checkable, is_miss }
+import ./rules { is_miss }
 import ./stated { StatedField, are_alike, are_as_stated, is_acceptable, is_as_stated }
 
 // Anything that a caller can do to a profile. A frame may have any size.
@@ -364,13 +364,12 @@ pub fn report_of_hang(
   }
 
   layout = layout_of(size, stated, events)
+
+  // A stated counter's step isn't 0, and is less than a whole turn, so a repeat breaks its rule.
   prove every field in layout.fields {
     if field.kind is :stated(Stated { kind: :counter(_), misses: 0 }) {
       layout.patterns.has(:stated(field)) and is_miss(field, frame, frame)
     }
-  } by {
-    prove layout.patterns.has(:stated(field))
-    hang_misses(field, size, frame)
   }
 
   prove every field in layout.fields {

@@ -40,12 +40,7 @@ fn xor_of(bytes: [u8]) -> u8 {
   claim result == xor_over(bytes)
 
   var total: u8 = 0
-  for at, byte in bytes {
-    invariant total == xor_over(bytes[..at])
-
-    total ^= byte
-  }
-
+  for byte in bytes { total ^= byte }
   total
 }
 

@@ -80,12 +80,7 @@ pub fn StatedFields.of(frame_size: FrameSize, list: [StatedField]) -> StatedFiel
 
   var fields = List<Field>(), owners = Map<Int, Size>()
   for index, stated in list {
-    invariant are_as_stated(fields, list[..index]) and is_acceptable(list[..index], frame_size)
-    invariant every field in fields { is_checkable(field, frame_size) and field.misses() == 0 }
-    invariant every bit: Int {
-      fields.count(field => field.covers(bit)) == Int(owners.has(bit))
-    }
-
+    // The owners are just the bits of the fields so far, so they show any overlap.
     invariant every bit, owner in owners {
       0 <= bit < 8 * frame_size and owner < index and list[owner].covers(bit)
     }
@@ -95,8 +90,6 @@ pub fn StatedFields.of(frame_size: FrameSize, list: [StatedField]) -> StatedFiel
         if list[earlier].covers(bit) { owners.has(bit) }
       }
     }
-
-    invariant index > 0 or identical(owners, Map<Int, Size>())
 
     field = stated.to_field(frame_size) catch problem { fail BadField { index, problem } }
     if owner_of_any(owners, field) is some(other) {

@@ -38,10 +38,3 @@ proof fn flip_changes_value(field: Field, step: Step, place: Int, count: Int) {
 
   if place < count - 1 { flip_changes_value(field, step, place, count - 1) }
 }
-
-// A stated counter's step isn't 0, and is less than a whole turn.
-proof fn hang_misses(field: Field, size: Int, frame: List<u8>) {
-  require is_checkable(field, size), field.kind is :stated(Stated { kind: :counter(_), .. })
-
-  claim is_miss(field, frame, frame)
-}

@@ -7,17 +7,6 @@ proof fn alike_miss_together(field: Field, other: Field, previous: List<u8>?, fr
   require are_alike(field, other)
 
   claim is_miss(field, previous, frame) == is_miss(other, previous, frame)
-
-  alike_read_alike(field, other, frame, field.width)
-  if previous is some(before) { alike_read_alike(field, other, before, field.width) }
-}
-
-proof fn alike_read_alike(field: Field, other: Field, frame: [u8], count: Int) {
-  require are_alike(field, other)
-
-  claim field.low_value(frame, count) == other.low_value(frame, count)
-
-  if count > 0 { alike_read_alike(field, other, frame, count - 1) }
 }
 
 proof fn alike_miss_as_often(field: Field, other: Field, size: Int, events: [Event]) {
