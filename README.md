@@ -4,7 +4,8 @@ A Stet package that works out what each bit does in a stream of fixed-size binar
 the status frames of an instrument whose manual is lost. It counts how often each bit is set, flips,
 and flips along with its neighbors. From those tallies it proposes fields and their byte order, and
 marks the bits that copy or invert one another. Then it can watch later frames, and report those
-that break a pattern that had always held.
+that break a pattern that had always held. Where you know better than it does, you can
+[state fields](#stating-the-fields-that-you-know), including checksums.
 
 Add it to your project with `stet add PATH_TO_THIS_FOLDER local/bitprofile`.
 
@@ -48,13 +49,16 @@ Bit 0 is the least significant bit of the first byte, and bit 8 is that of the s
 | Call | What it does |
 |-|-|
 | `Profile.new(size)` | Starts a profile for frames of `size` bytes. |
+| `Profile.with_fields(size, stated)` | The same, with a list of stated fields. It fails with `BadField` if one is faulty. |
 | `profile.add(frame)` | Counts the next frame. It fails with `WrongSize` if the size is wrong. |
 | `profile.mark_break()` | Declares that the next frame doesn't follow the last. Call it after a restart, and after frames that were lost or refused. |
 | `profile.bits[bit]` | A bit's `sets`, `rises`, `falls` and `flips()`. |
 | `profile.pair_above(bit, order)` | How often a bit flipped along with the next more significant one. |
+| `profile.stated_fields()` | The stated fields, in the order that you gave, with their misses so far. |
 | `Layout.propose(profile)` | Returns the `fields`, `mirrors` and `patterns` so far. It fails with `NoFrames` if there are none. |
 | `layout.byte_order()` | The order of the fields that span bytes, if they agree. Each field also has its own. |
 | `field.bits()`, `field.read(frame)` | A field's bits, least significant first, and its value in a frame. |
+| `field.misses()` | How many frames broke a stated field's rule. It's none if the field was guessed. |
 | `Monitor.new(layout)` | Starts checking frames against the layout's patterns. |
 | `monitor.check(frame)` | Returns the patterns that the next frame breaks, or fails with `WrongSize`. |
 | `monitor.mark_break()` | Lets the next frame's counters and toggling bits be anywhere. |
@@ -72,10 +76,12 @@ stream is, and counted about 30 MB of frames a second when it was timed.
 | `counter` | A number that keeps moving one way. It has a step only if that held without exception. If it has skipped, jittered or started over early, it's `uneven`. |
 | `measured` | A number that tends to stay near its last value. It's `signed` if it was seen to cross zero. |
 | `noise` | Bits that flip like tossed coins, such as a checksum. |
+| `stated …` | A field that you stated. If frames broke its rule, it ends with their count, as in `, missed 3`. |
 
 A bit *toggles*, as a heartbeat does, if it flipped between every two neighboring frames with no
 break between them, and there was at least one such pair. It gets a pattern, such as
-`bit 8 toggles`, unless it lies in a counter that has a step, whose own pattern covers it.
+`bit 8 toggles`, unless it lies in a guessed counter that has a step or a stated one with no misses,
+whose own pattern covers it.
 
 Counts, constants, mirrors, steps and toggles are facts about your frames. Boundaries, byte orders
 and the other kinds are guesses, which need some hundreds of frames in which the instrument is doing
@@ -91,17 +97,86 @@ things.
 - If about 40% or more of the frames repeat the one before, a checksum looks like separate flags.
 - Floats, BCD, Gray codes and text aren't recognized, and a field has at most 64 bits.
 
-The monitor checks four kinds of pattern: constant bits, mirrors, counters that have a step, and
-bits that toggle. When a counter first reaches a bit that had been constant, that's reported too,
-until you `forget` it. It doesn't check the step of an uneven counter, such as one that starts over
-at 100, or that steps by 5 or 0. A bit of one that toggles is still checked.
+The monitor checks five kinds of pattern: constant bits, mirrors, guessed counters that have a step,
+bits that toggle, and stated rules. When a guessed counter first reaches a bit that had been
+constant, that's reported too, until you `forget` it. It doesn't check the step of an uneven
+counter, such as one that starts over at 100, or that steps by 5 or 0. A bit of one that toggles is
+still checked.
+
+## Stating the fields that you know
+
+Say that 3,000 frames gave this table:
+
+```text
+bits   width  order   kind
+0-7    8      -       constant 0x7e
+8-19   12     little  counter, step 1
+20-23  4      -       constant 0x0
+24-31  8      -       measured, unsigned
+```
+
+You suspect that the counter has 16 bits, and hasn't reached the top four yet, and that the last
+byte is an xor of the others. A field's `low_bit` is the first number in its `bits` column, in
+either byte order. Copy that and the order, correct the rest, and give the same frames to a new
+profile:
+
+```stet
+import local/bitprofile { Checksum, Profile, StatedCounter, StatedField }
+
+var profile = Profile.with_fields(4, [
+  StatedField {
+    low_bit: 8,
+    width: 16,
+    byte_order: :little_endian,
+    kind: :counter(StatedCounter { step: 1 }),
+  },
+  StatedField {
+    low_bit: 24,
+    width: 8,
+    kind: :checksum(Checksum { method: :xor, first_byte: 0, last_byte: 2 }),
+  },
+])
+```
+```text
+bits   width  order   kind
+0-7    8      -       constant 0x7e
+8-23   16     little  stated counter, step 1 mod 65536
+24-31  8      -       stated xor of bytes 0-2
+```
+
+Neither row ends with `missed`, so both hunches held in every frame, and a monitor will check them.
+[demo/corrected.stet](demo/corrected.stet) is the whole program.
+
+| `kind` | A frame breaks its rule if |
+|-|-|
+| `:value(:signed)` or `:value(:unsigned)` | Never. `field.read` uses the sign. |
+| `:counter(StatedCounter { step: -1, modulus: 100 })` | The field isn't below the modulus. Or it isn't the last accepted frame's plus the step, modulo the modulus, unless the frame is the first or follows a break. |
+| `:checksum(Checksum { method: :sum, first_byte: 0, last_byte: 4 })` | The field differs from the checksum of those bytes, both ends included. |
+
+- A field has 1 to 64 bits, and needs a `byte_order` if it spans bytes. It lies inside the frame,
+  and overlaps no other.
+- A modulus is from 2 up to 2 to the power of the width, which is the default. A step isn't 0, and
+  is smaller in size than the modulus.
+- A checksum is a `:sum` (8 or 16 bits, wrapping), an `:xor` (8) or a `:crc16` (CRC-16/MODBUS, 16).
+  It fills whole bytes outside its range, which has one or more of the frame's bytes.
+- Any other list is refused. The `BadField` has the field's `index` in your list and its `problem`,
+  and prints as in `stated field 1 overlaps stated field 0`.
+
+A frame that breaks a rule is a *miss*, and is tallied like any other. A rule with no misses is a
+pattern, however few the frames were, and one with misses isn't checked at all. Constants and
+mirrors that name a stated bit aren't patterns, though the mirrors are still listed.
 
 ## What's proved
 
-For any sequence of frames and breaks, a profile's counts are right:
+A list of stated fields is refused exactly if it doesn't meet the terms above, and checking it never
+panics. With an empty list, the profile is the one that `Profile.new` gives.
+
+For any stated fields, and any sequence of frames and breaks, a profile's counts are right:
 
 - Every bit's sets, rises, falls and flips are exact, and so are its counts with its neighbor in
   either byte order. None of those counts a flip across a break.
+- Each stated field's misses are exact. For a `crc16`, that's against the bit-by-bit definition in
+  Stet's `crc`. That its constants are those of MODBUS is only tested.
 - A frame is refused exactly if its size is wrong, and then nothing changes. That's true of a
   monitor too.
 
@@ -109,22 +184,26 @@ There's a layout whenever there's been a frame, and proposing it never panics. W
 frames is true:
 
 - Every bit of the frame is in exactly one field, and no field runs off either end of the frame.
-- A bit is in a constant field exactly if it had the same value in every frame, and that field's
-  value is the one that it had.
+- Each stated field is there as it was stated, with its exact misses, and no other is called stated.
+- Any other bit is in a constant field exactly if it had the same value in every frame, and that
+  field's value is the one that it had.
 - A bit is marked as a copy or an inverse only if it was one in every frame. Every changing bit that
   always mirrored an earlier one is marked, with the earliest as its source.
-- A counter's step held between every two frames with no break between them. For "step 1 or 0", the
-  counter moved by one of those each time.
-- A counter that always moved by the same amount is given that step. It isn't called uneven, or
-  allowed to hold. That a field is a counter at all is a guess, which is only tested.
-- A bit has a toggling pattern exactly if it toggled and isn't in a counter that has a step.
+- A guessed counter's step held between every two frames with no break between them. For "step 1 or
+  0", the counter moved by one of those each time.
+- A guessed counter that always moved by the same amount is given that step. It isn't called uneven,
+  or allowed to hold. That a field is a counter at all is a guess, which is only tested.
+- A bit has a toggling pattern exactly if it toggled, and isn't in a guessed counter that has a step
+  or a stated one with no misses.
+- A stated counter or checksum is a pattern exactly if it had no misses. No constant or mirror that
+  names a stated bit is a pattern, and all the others are.
 - `field.read` returns the number that the field's bits spell, in two's complement if it's signed.
   It returns none exactly if the field doesn't lie inside the frame.
 
 For any sequence of checks, breaks and forgets, a monitor reports what it should:
 
-- It starts with every constant bit, mirror, step and toggling pattern of its layout. Each of its
-  patterns held throughout the profiled stream.
+- It starts with its layout's patterns, which include each guessed step. Each of them held
+  throughout the profiled stream.
 - It reports a pattern exactly if the frame breaks it and it hasn't been forgotten. A counter or a
   toggling bit is compared with the last frame that was accepted, unless a break has come since.
 - No toggling pattern is reported for the first frame, or the first after a break.
@@ -133,19 +212,20 @@ For any sequence of checks, breaks and forgets, a monitor reports what it should
 - None of its calls panics.
 
 The laws about whole streams are in [proved.stet](proved.stet), with the longer proofs in
-[proofs/](proofs). The rest are claims on `Layout`, `Field.read`, `Profile.add` and the monitor's
-methods.
+[proofs/](proofs). The rest are claims on `Layout`, `Field.read`, `Profile.with_fields`,
+`Profile.add` and the monitor's methods.
 
 ## What's only tested
 
-- The guesses: where a field that changes begins and ends, its byte order, its kind and its sign,
-  and `layout.byte_order()`. They're tested against made-up instruments whose layouts are known. No
-  real capture has been tried, and the tests don't pin the exact thresholds in links.stet.
+- The guesses: where a guessed field that changes begins and ends, its byte order, its kind and its
+  sign, and `layout.byte_order()`. They're tested against made-up instruments whose layouts are
+  known. No real capture has been tried, and the tests don't pin the exact thresholds in links.stet.
 - That a counter which sometimes holds is given a step, and that a step is given with the right
   sign. The proofs take 201 and -55 as the same step of a byte.
-- That a constant field takes in all the constant bits next to it in its byte.
+- That a constant field takes in all the constant bits next to it in its byte, unless they're
+  stated.
 - The order of a layout's fields, mirrors and patterns, and that no mirror or pattern comes twice.
-- The printed forms, and the sizes in a `WrongSize`.
+- The printed forms, the sizes in a `WrongSize`, and the field and the problem in a `BadField`.
 
 ## What's checked at run time
 
