@@ -1,7 +1,7 @@
 # Notes
 
 ## Open questions about the spec
-None.
+- Should a repeat be excused from a stated counter's rule? The ticket on repeats asks for the layout of the stream without them, but rules 6, 8 and 11 are about every frame, and it doesn't name them. So they're kept: patterns and misses still take in the repeats. A stated counter that's polled too fast therefore has misses, and isn't watched.
 
 ## Rules that must always hold
 1. Every bit's set count and flip count is exact.
@@ -16,11 +16,14 @@ None.
 10. No frame is reported for failing to flip a bit across a break.
 11. A stated field's misses are exact, and a monitor starts with its rule exactly if there were none.
 12. Each stated field is in the layout as stated.
+13. Repeats don't change where a field begins or ends, its byte order, or what kind of field it is. A repeat is an accepted frame that equals the last accepted frame in every byte, with no break between them.
+14. The count of repeats is exact.
+15. In a stream with no repeats, every frame counts toward the guesses.
 
 ## Other rules
 - A bit that differs only across a break isn't constant. It's proposed as a flag.
 - A pattern stays in force after a frame has broken it, until the caller forgets it.
-- The monitor checks constants, mirrors, steps, bits that toggle and stated rules. It doesn't check the step of a guessed counter that starts over early, or that steps by 5 or 0.
+- The monitor checks constants, mirrors, steps, bits that toggle and stated rules. It doesn't check the step of a guessed counter that starts over early, or that steps by 5 and sometimes holds while other bits change.
 - Forgetting a pattern never adds another, so two bits whose mirrors are forgotten aren't checked against each other.
 - A guessed value whose top bits only ever flip together, and the same way, is signed. So an unsigned 3839 with a few dropouts to 0 is read as -257. Top bits that flip opposite ways, as from 0x7ff to 0x800, are those of an unsigned value.
 - Bytes that show no order take that of a neighbor that does, or of a stated field.
@@ -34,7 +37,11 @@ None.
 - Patterns are listed and reported once each: the constants, the mirrors, the guessed counters, the toggling bits, lowest first, and then the stated rules, in the order of the layout's fields.
 - A monitor's first frame is taken to follow a break. After that, a counter or a toggling bit is compared with the last frame accepted, even if that one was reported.
 - A guessed counter's step wraps at its width and is given with a sign, so a byte that gains 201 has a step of -55.
-- A guessed counter that sometimes holds is uneven unless the tallies settle its step, which in a long stream means a step of 1 or -1.
+- A guessed counter that sometimes holds while other bits change is uneven unless the tallies settle its step, which in a long stream means a step of 1 or -1.
+- A guessed counter that only held in repeats has the kind `counter, step 5`, say, but its pattern is `step by 5 or 0`. That lets it hold in any frame, and not just in a repeat.
+- No bit flips in a repeat, so after even one, no bit is said to toggle.
+- A repeat is a miss for every stated counter, and for a stated checksum if the frame that it repeats was one.
+- A repeat is among a profile's frames, steps and set counts.
 - Neighboring bits that change rarely and show no carry are separate flags, even if they often change together.
 - A stated field is a value, which has no rule, a counter or a checksum. A frame that breaks its rule is a miss, and is tallied like any other.
 - A stated counter must be below its modulus. Unless the frame is the first or follows a break, it must also be the last accepted frame's plus the step, modulo the modulus, even if that frame was a miss.
