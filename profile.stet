@@ -26,6 +26,10 @@ pub type Profile {
 
   // A step is two frames in a row with no break between them, so it's a chance for a bit to flip.
   pub readonly step_count: Size,
+
+  // A repeat is a frame that equals the one before it, with no break between them. It still counts
+  // as a frame and a step.
+  pub readonly repeat_count: Size,
   pub readonly bits: List<BitCounts>,
 
   // Item i pairs bit i with bit i + 1.
@@ -64,6 +68,7 @@ pub fn Profile.new(frame_size: FrameSize) -> Profile {
     frame_size,
     frame_count: 0,
     step_count: 0,
+    repeat_count: 0,
     bits: List.filled(8 * frame_size, BitCounts {}),
     pairs: List.filled(8 * frame_size - 1, PairCounts {}),
     big_endian_pairs: List.filled(frame_size - 1, PairCounts {}),
@@ -100,6 +105,10 @@ pub fn Profile.add(edit self, frame: [u8]) fails WrongSize {
 
   claim if succeeds {
     @step_count == old @step_count + Int(old @previous is not none)
+  }
+
+  claim if succeeds {
+    @repeat_count == old @repeat_count + Int(old @previous == some(frame))
   }
 
   // With nothing to follow, no bit has flipped.
@@ -153,6 +162,7 @@ pub fn Profile.add(edit self, frame: [u8]) fails WrongSize {
   if @previous is some(before) {
     count_pairs(edit @pairs, edit @big_endian_pairs, before, frame)
     @step_count += 1
+    if before == frame { @repeat_count += 1 }
   }
 
   if edit @groups is some(groups) { groups.add(frame) } else { @groups = Groups.new(frame) }

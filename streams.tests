@@ -39,6 +39,18 @@ pub fn wide_runs(seed: Int) -> List<Run> {
   }))
 }
 
+// Leaves out each frame that equals the one before it in its run.
+pub fn without_repeats(runs: [Run]) -> List<Run> {
+  runs.map(run => {
+    var news = Run()
+    for frame in run {
+      if news.last() != frame { news.push(frame) }
+    }
+
+    news
+  })
+}
+
 pub fn bit_of(frame: [u8], bit: Int) -> Int { Int(frame[bit / 8]) / 2.pow(bit % 8) % 2 }
 
 // A bit's value in each frame.
