@@ -1,6 +1,6 @@
 import ./signals {
-  Signal, dice, fixed, layout_of, little, pack, signal, switch, tremor, wave, with_repeats,
-  within_byte,
+  Signal, dice, fields_beside_clock, fixed, layout_of, little, pack, signal, switch, tremor, wave,
+  with_repeats, within_byte,
 }
 
 fn fields_of(signals: [Signal]) -> List<Field> { layout_of(pack(:little_endian, signals)).fields }
@@ -82,8 +82,9 @@ test "packed sensors at rest are told apart" {
 
 test "a signed value ends at its sign bits, even under a checksum that pauses with it" {
   frames = pack(:little_endian, [tremor(8, 10.0, 0.25, 1), dice(8, 2)])
-  expect layout_of(with_repeats(frames, 20)).fields
-    == [within_byte(0, 8, :measured(:signed)), within_byte(8, 8, :noise)]
+  expected = [within_byte(0, 8, :measured(:signed)), within_byte(8, 8, :noise)]
+  expect layout_of(with_repeats(frames, 20)).fields == expected
+  expect fields_beside_clock(with_repeats(frames, 20)) == expected
 }
 
 test "a value that wraps around, as an angle does, is unsigned" {
@@ -113,8 +114,9 @@ test "a value that both rises and falls is measured, whichever is the slower" {
 
 test "a value that's only updated now and then keeps its noisy bits" {
   value = wave(8, 128.0, 50.0, 4.0, 1)
-  expect fields_of([signal(8, at => value.values[at / 10 * 10])])
-    == [within_byte(0, 8, :measured(:unsigned))]
+  frames = pack(:little_endian, [signal(8, at => value.values[at / 10 * 10])])
+  expect layout_of(frames).fields == [within_byte(0, 8, :measured(:unsigned))]
+  expect fields_beside_clock(frames) == [within_byte(0, 8, :measured(:unsigned))]
 }
 
 test "flags stay apart, even in falling order of activity" {
@@ -124,8 +126,11 @@ test "flags stay apart, even in falling order of activity" {
 
 test "flags that change rarely stay apart, even if they often change together" {
   states = List.filled_by(8, bit => dice(1, bit))
-  flags = states.map(state => signal(1, at => state.values[at / 20]))
-  expect fields_of(flags) == List.filled_by(8, bit => within_byte(bit, 1, :flag))
+  frames = pack(:little_endian, states.map(state => signal(1, at => state.values[at / 20])))
+  expect fields_beside_clock(frames) == List.filled_by(8, bit => within_byte(bit, 1, :flag))
+
+  // With nothing else going on, they're just like a checksum that was polled 20 times too fast.
+  expect layout_of(frames).fields == [within_byte(0, 8, :noise)]
 }
 
 // Taking the flag in would make the counter uneven, and then it wouldn't be monitored.
@@ -169,20 +174,24 @@ test "a checksum isn't taken for part of the value beside it" {
 
 test "a checksum stays apart when some frames are repeated" {
   frames = pack(:little_endian, [dice(8, 1), wave(8, 128.0, 50.0, 4.0, 2)])
-  expect layout_of(with_repeats(frames, 25)).fields
-    == [within_byte(0, 8, :noise), within_byte(8, 8, :measured(:unsigned))]
+  expected = [within_byte(0, 8, :noise), within_byte(8, 8, :measured(:unsigned))]
+  expect layout_of(with_repeats(frames, 25)).fields == expected
+  expect fields_beside_clock(with_repeats(frames, 25)) == expected
 }
 
 test "a counter beside a checksum keeps its step when some frames are repeated" {
   width = each(8, 4)
   frames = pack(:little_endian, [dice(width, 1), signal(width, at => at)])
   expect layout_of(with_repeats(frames, 25)).fields
+    == [within_byte(0, width, :noise), within_byte(width, width, :counter(:every_frame(1)))]
+  expect fields_beside_clock(with_repeats(frames, 25))
     == [within_byte(0, width, :noise), within_byte(width, width, :counter(:some_frames(1)))]
 }
 
 test "a smooth value doesn't take in a checksum when some frames are repeated" {
   frames = pack(:little_endian, [dice(8, 1), wave(8, 128.0, 70.0, 0.0, 2)])
   expect layout_of(with_repeats(frames, 25)).fields[0] == within_byte(0, 8, :noise)
+  expect fields_beside_clock(with_repeats(frames, 25))[0] == within_byte(0, 8, :noise)
 }
 
 test "no field is wider than 64 bits" {

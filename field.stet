@@ -51,7 +51,7 @@ pub type Method =
   | xor    // It has 8 bits.
   | crc16  // CRC-16/MODBUS, which has 16.
 
-// How a counter has moved, wrapping at its width. The first two held without exception.
+// How a counter has moved, wrapping at its width. The first two always held, repeats aside.
 pub type Pace =
   | every_frame(Int)  // It always moved by this step.
   | some_frames(Int)  // It always moved by this step, or stayed as it was.

@@ -2,7 +2,9 @@
 import random
 import ./bits { ByteOrder }
 import ./field { Field, Kind }
-import ./signals { Signal, dice, layout_of, pack, signal, switch, tremor, wave, with_repeats }
+import ./signals {
+  Signal, dice, fields_beside_clock, layout_of, pack, signal, switch, tremor, wave, with_repeats,
+}
 
 // A signal, and the kind that its changing bits should be given.
 data Part { signal: Signal, kind: Kind }
@@ -31,8 +33,8 @@ fn random_parts(edit rng: random.Rng) -> List<Part> {
 }
 
 // The changing fields that have any of a part's bits. None may have a bit of another part.
-fn fields_of_each(parts: [Part], order: ByteOrder, frames: [List<u8>]) -> List<List<Field>> {
-  changing = layout_of(frames).fields.filter(field => field.kind is not :constant(_))
+fn fields_of_each(parts: [Part], order: ByteOrder, proposed: [Field]) -> List<List<Field>> {
+  changing = proposed.filter(field => field.kind is not :constant(_))
   var start = 0
   parts.map(part => {
     bits = List.filled_by(part.signal.width, place => {
@@ -52,7 +54,8 @@ test "the changing bits of each signal are one field, of the right kind and orde
   var rng = random.new(each(0..20)), parts = List<Part>()
   order = each(ByteOrder.all)
   for _ in 0..6 { parts.append(random_parts(edit rng)) }
-  found = fields_of_each(parts, order, pack(order, parts.map(part => part.signal)))
+  frames = pack(order, parts.map(part => part.signal))
+  found = fields_of_each(parts, order, layout_of(frames).fields)
   for at, part in parts {
     expect found[at].size == Int(Set.of(part.signal.values).size > 1)
     for field in found[at] {
@@ -70,7 +73,7 @@ fn checksum_and_counter(edit rng: random.Rng) -> List<Part> {
   if rng.chance(0.5) { [checksum, counter] } else { [counter, checksum] }
 }
 
-test "repeated frames join no two signals, and a counter that stepped by 1 may now hold" {
+test "pauses join no two signals, and a counter that stepped by 1 may hold unless they're repeats" {
   set_time_limit(120s)
   var rng = random.new(each(0..30)), parts = List<Part>()
   order = each(ByteOrder.all)
@@ -79,10 +82,12 @@ test "repeated frames join no two signals, and a counter that stepped by 1 may n
   }
 
   frames = with_repeats(pack(order, parts.map(part => part.signal)), 5 + rng.below(60))
-  found = fields_of_each(parts, order, frames)
+  repeated = fields_of_each(parts, order, layout_of(frames).fields)
+  paused = fields_of_each(parts, order, fields_beside_clock(frames))
   for at, part in parts {
     if part.kind == :counter(:every_frame(1)) {
-      expect found[at].map(field => field.kind) == [:counter(:some_frames(1))]
+      expect repeated[at].map(field => field.kind) == [part.kind]
+      expect paused[at].map(field => field.kind) == [:counter(:some_frames(1))]
     }
   }
 }
@@ -117,9 +122,11 @@ test "packed values share no field, and each one's top bits have its kind" {
   order = each(ByteOrder.all)
   width = 10 + 2 * rng.below(3)
   parts = List.filled_by(4, _ => random_value(width, edit rng))
-  frames = pack(order, parts.map(part => part.signal))
-  found = fields_of_each(parts, order, with_repeats(frames, each(0, 20)))
-  for at, part in parts { expect found[at].any(field => field.kind == part.kind) }
+  frames = with_repeats(pack(order, parts.map(part => part.signal)), each(0, 20))
+  for proposed in [layout_of(frames).fields, fields_beside_clock(frames)] {
+    found = fields_of_each(parts, order, proposed)
+    for at, part in parts { expect found[at].any(field => field.kind == part.kind) }
+  }
 }
 
 test "neither order is favored, so frames with their bytes reversed have the mirror image" {

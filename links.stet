@@ -16,7 +16,8 @@ const max_noisy_share = 0.8
 // Noise follows up to this share of the flips below it. It comes near that in a vibrating value.
 const max_followed_share = 0.95
 
-// The tallies of a bit and the next more significant one. Both have flipped.
+// The tallies of a bit and the next more significant one. Both have flipped. The steps leave out
+// the repeats, so that no guess depends on how fast the instrument was polled.
 pub data Link { steps: Size, lower: BitCounts, upper: BitCounts, pair: PairCounts }
 
 pub type Bond =
@@ -40,7 +41,7 @@ pub fn link_above(profile: Profile, bit: Int, order: ByteOrder) -> Link? {
   lower = profile.bits[bit]
   upper = profile.bits[bit_above(bit, 1, order)]
   if lower.flips() == 0 or upper.flips() == 0 { return none }
-  Link { steps: profile.step_count, lower, upper, pair }
+  Link { steps: profile.change_count(), lower, upper, pair }
 }
 
 // Returns none if the two bits seem unrelated.
@@ -162,7 +163,7 @@ pub spec fn Link.is_between(
   upper: Int,
   order: ByteOrder,
 ) -> Bool {
-  @steps == profile.step_count
+  @steps == profile.change_count()
     and @lower.flips() > 0
     and profile.bits.get(lower) == @lower
     and profile.bits.get(upper) == @upper

@@ -2,17 +2,19 @@ import ./bits { ByteOrder }
 import ./field { Field }
 import ./mirrors { Mirror }
 import ./pattern { ConstantBit, SteadyCounter, TogglingBit }
-import ./signals { fixed, layout_of, pack, signal, switch, within_byte }
+import ./signals { dice, fixed, layout_of, pack, signal, switch, within_byte }
 import ./streams {
-  Run, bit_of, history, profile_runs, runs_of, toggling_bits, wide_runs, wide_size,
+  Run, bit_of, history, profile_runs, runs_of, toggling_bits, wide_runs, wide_size, without_repeats,
 }
 
-// Byte 0 counts. In byte 1, bit 8 is a flag, bit 15 is its inverse, and the others are 0.
+// Byte 0 counts. In byte 1, bit 8 is a flag, bit 15 is its inverse, and the others are 0, except
+// for bit 12. That one is random, so the counter can hold in a frame that isn't a repeat.
 fn sample_monitor(frames_per_count: Int) -> Monitor {
   flag = switch(0.1, 1)
   counter = signal(8, at => at / frames_per_count)
   inverse = signal(1, at => 1 - flag.values[at])
-  Monitor.new(layout_of(pack(:little_endian, [counter, flag, fixed(6, 0), inverse])))
+  signals = [counter, flag, fixed(3, 0), dice(1, 2), fixed(2, 0), inverse]
+  Monitor.new(layout_of(pack(:little_endian, signals)))
 }
 
 fn steady(field: Field, may_hold: Bool) -> Pattern {
@@ -41,8 +43,9 @@ test "a counter that has held may hold again, but not skip or go back" {
 }
 
 test "the step of a counter that moves by 5 or 0 isn't checked" {
-  layout = layout_of(pack(:little_endian, [signal(8, at => 5 * (at / 3))]))
-  expect layout.fields == [within_byte(0, 8, :counter(:uneven))]
+  // Without the noise, each frame in which it held would be a repeat.
+  layout = layout_of(pack(:little_endian, [signal(8, at => 5 * (at / 3)), dice(8, 1)]))
+  expect layout.fields == [within_byte(0, 8, :counter(:uneven)), within_byte(8, 8, :noise)]
   expect layout.patterns == []
 }
 
@@ -174,7 +177,8 @@ test "the patterns are the constants, the mirrors, the counters and the toggles,
   for field in layout.fields {
     :counter(pace) = field.kind else continue
     (:every_frame(step) | :some_frames(step)) = pace else continue
-    expected.push(:counter(SteadyCounter { field, step, may_hold: pace is :some_frames(_) }))
+    may_hold = pace is :some_frames(_) or without_repeats(runs) != runs
+    expected.push(:counter(SteadyCounter { field, step, may_hold }))
     counter_bits.append(field.bits())
   }
 

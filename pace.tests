@@ -2,7 +2,9 @@ import random
 import ./bits { ByteOrder }
 import ./field { Field, Kind }
 import ./links { link_above }
-import ./signals { Signal, dice, fixed, layout_of, little, pack, signal, wave, within_byte }
+import ./signals {
+  Signal, dice, fields_beside_clock, fixed, layout_of, little, pack, signal, wave, within_byte,
+}
 import ./streams { profile_runs }
 import ./layout { Layout }
 
@@ -52,10 +54,11 @@ test "a short stream shows a step other than 1" {
     == within_byte(0, 4, :counter(:every_frame(step)))
 }
 
-test "a counter may hold" {
+test "a counter may hold, which shows in its kind unless the whole frame repeats" {
   step = each(1, -1)
-  expect fields_of([signal(8, at => step * (at / 7))])
-    == [within_byte(0, 8, :counter(:some_frames(step)))]
+  frames = pack(:little_endian, [signal(8, at => step * (at / 7))])
+  expect fields_beside_clock(frames) == [within_byte(0, 8, :counter(:some_frames(step)))]
+  expect layout_of(frames).fields == [within_byte(0, 8, :counter(:every_frame(step)))]
 }
 
 test "a counter stays apart from a checksum in its byte" {
@@ -112,24 +115,29 @@ test "lost frames make a counter uneven, unless a break is declared" {
 }
 
 type SixBits = Int where 0 <= it < 64
-type Move = step | hold | jump(SixBits) | break_at(SixBits)
+
+// In a hold, a flag flips in bit 7, so that the frame isn't a repeat.
+type Move = step | hold | repeat | jump(SixBits) | break_at(SixBits)
 
 // This tries every width, and not only the one that a layout would propose.
-test "a pace is given only if it held in every step" (
+test "a pace is given only if it held in every step but the repeats" (
   start: SixBits,
   step: SixBits,
   moves: List<Move>,
 ) {
   var runs: List<List<List<u8>>> = [[[u8(start)]]], value = Int(start), seen = List<Int>()
+  var flag: u8 = 0
   for move in moves {
     next = match move {
       :step => (value + step) % 64
-      :hold => value
+      :hold | :repeat => value
       :jump(to) | :break_at(to) => to
     }
 
-    if move is :break_at(_) { runs.push([]) } else { seen.push(next - value) }
-    runs[runs.size - 1].push([u8(next)])
+    is_repeat = next == value and move is not :hold
+    if move is :hold { flag ^= 0x80 }
+    if move is :break_at(_) { runs.push([]) } else if not is_repeat { seen.push(next - value) }
+    runs[runs.size - 1].push([u8(next) | flag])
     value = next
   }
 

@@ -14,7 +14,8 @@ pub type Pattern =
 
 pub data ConstantBit { bit: Size, is_set: Bool }
 
-// A field that moves by `step` from one frame to the next, wrapping at its width.
+// A field that moves by `step` from one frame to the next, wrapping at its width. It may hold if it
+// ever did, even if that was only in repeats, which its field's kind leaves out.
 pub data SteadyCounter { field: Field, step: Int, may_hold: Bool }
 
 // A bit that flips from each frame to the next, as a heartbeat does.
@@ -53,7 +54,7 @@ pub fn patterns_of(profile: Profile, fields: [Field]) -> List<Pattern> {
         and not profile.stated.has(constant.bit)
         and constant.is_set == (profile.bits[constant.bit].sets > 0)
       :mirror(mirror) => profile.mirrors().has(mirror) and not names_stated_bit(mirror, profile)
-      :counter(counter) => fields.has(counter.field) and counter.has_pace_of_field()
+      :counter(counter) => fields.has(counter.field) and counter.is_from(profile)
       :toggle(toggle) => needs_toggle(profile, fields, toggle.bit)
       :stated(field) => fields.has(field) and has_kept_rule(field)
     }
@@ -78,7 +79,7 @@ pub fn patterns_of(profile: Profile, fields: [Field]) -> List<Pattern> {
   }
 
   for field in fields {
-    if steady_counter(field) is some(counter) { patterns.push(:counter(counter)) }
+    if steady_counter(profile, field) is some(counter) { patterns.push(:counter(counter)) }
   }
 
   for toggle in toggles_of(profile, fields) { patterns.push(:toggle(toggle)) }
@@ -114,13 +115,17 @@ fn toggles_of(profile: Profile, fields: [Field]) -> List<TogglingBit> {
 }
 
 fn has_step_pattern(field: Field) -> Bool {
-  steady_counter(field) is not none
+  field.kind is :counter(:every_frame(_) | :some_frames(_))
     or field.kind is :stated(Stated { kind: :counter(_), misses: 0 })
 }
 
-fn steady_counter(field: Field) -> SteadyCounter? {
+fn steady_counter(profile: Profile, field: Field) -> SteadyCounter? {
   match field.kind {
-    :counter(:every_frame(step)) => SteadyCounter { field, step, may_hold: false }
+    :counter(:every_frame(step)) => SteadyCounter {
+      field,
+      step,
+      may_hold: profile.repeat_count > 0,
+    }
     :counter(:some_frames(step)) => SteadyCounter { field, step, may_hold: true }
     :counter(:uneven) | :constant(_) | :flag | :measured(_) | :noise | :stated(_) => none
   }
@@ -153,7 +158,13 @@ fn SteadyCounter.allows(self, before: [u8], after: [u8]) -> Bool {
 
 // Whether a counter's step is the one that its field's kind gives.
 pub spec fn SteadyCounter.has_pace_of_field(self) -> Bool {
-  @field.kind == :counter(if @may_hold { :some_frames(@step) } else { :every_frame(@step) })
+  @field.kind == :counter(:every_frame(@step)) or @field.kind == :counter(:some_frames(@step))
+}
+
+// Whether it also may hold exactly if its field's kind says so, or the profile has had a repeat.
+pub spec fn SteadyCounter.is_from(self, profile: Profile) -> Bool {
+  @has_pace_of_field()
+    and @may_hold == (@field.kind is :counter(:some_frames(_)) or profile.repeat_count > 0)
 }
 
 // Whether no guessed constant bit or step is left out.
@@ -168,14 +179,15 @@ pub spec fn has_constants_and_steps(
     }
   }
 
-  has_constants and every field in fields { has_counter_for(patterns, field) }
+  has_constants
+    and every field in fields { has_counter_for(patterns, field, profile.repeat_count > 0) }
 }
 
 // Whether the patterns include this field's step, if it has one.
-pub spec fn has_counter_for(patterns: [Pattern], field: Field) -> Bool {
+pub spec fn has_counter_for(patterns: [Pattern], field: Field, has_repeats: Bool) -> Bool {
   match field.kind {
     :counter(:every_frame(step)) =>
-      patterns.has(:counter(SteadyCounter { field, step, may_hold: false }))
+      patterns.has(:counter(SteadyCounter { field, step, may_hold: has_repeats }))
     :counter(:some_frames(step)) =>
       patterns.has(:counter(SteadyCounter { field, step, may_hold: true }))
     else => true

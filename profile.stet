@@ -51,6 +51,7 @@ pub type Profile {
   claim if @groups is some(groups) { groups.first_frame.size == @frame_size }
   claim (@groups is none) == (@frame_count == 0)
   claim if @previous is some(frame) { frame.size == @frame_size }
+  claim @repeat_count <= @step_count
 
   // A bit that has flipped has been seen both set and clear.
   claim every counts in @bits {
@@ -199,6 +200,10 @@ pub fn Profile.is_constant(self, bit: Int) -> Bool {
 
   @bits[bit].sets == 0 or @bits[bit].sets == @frame_count
 }
+
+// The steps that aren't repeats. Every flip came in one of them, so with this for its count of
+// steps, a tally of flips is that of the stream without its repeats.
+internal fn Profile.change_count(self) -> Size { @step_count - @repeat_count }
 
 // Whether a bit has flipped in every step, and there has been one.
 internal fn Profile.toggles(self, bit: Int) -> Bool {

@@ -261,7 +261,9 @@ pub fn layout_of(size: FrameSize, stated: [StatedField], events: [Event]) -> Lay
   }
 
   claim if succeeds {
-    every field in result.fields { has_counter_for(result.patterns, field) }
+    every field in result.fields {
+      has_counter_for(result.patterns, field, repeats_in(size, events) > 0)
+    }
   }
 
   // A bit is said to toggle exactly if it flipped in every step, and no counter's step covers it.
@@ -491,6 +493,12 @@ spec fn steps_in(size: Int, events: [Event]) -> [Step] {
   } else {
     steps_in(size, earlier)
   }
+}
+
+spec fn Step.is_repeat(self) -> Bool { @before == @after }
+
+spec fn repeats_in(size: Int, events: [Event]) -> Int {
+  steps_in(size, events).count(step => step.is_repeat())
 }
 
 // It's 1 if the bit rose, -1 if it fell, and otherwise 0.

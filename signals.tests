@@ -82,6 +82,13 @@ pub fn layout_of(frames: [List<u8>]) -> Layout {
   Layout.propose(profile_runs(frames[0].size, [copy frames]))
 }
 
+// The fields that the frames get when they're followed by a zero and a clock. No frame is then a
+// repeat, so the guesses see every pause.
+pub fn fields_beside_clock(frames: [List<u8>]) -> List<Field> {
+  clocked = List.filled_by(frames.size, at => frames[at] + [0, u8.wrap(at)])
+  layout_of(clocked).fields.filter(field => field.low_bit < 8 * frames[0].size)
+}
+
 pub fn printed(patterns: [Pattern]) -> List<Text> { patterns.map(pattern => "{pattern}") }
 
 // What a new monitor reports for each of the frames.
