@@ -2,9 +2,11 @@
 import random
 import ./bits { ByteOrder }
 import ./field { Field, Kind }
+import ./layout { Layout }
 import ./signals {
   Signal, dice, fields_beside_clock, layout_of, pack, signal, switch, tremor, wave, with_repeats,
 }
+import ./streams { profile_runs, with_random_repeats, without_repeats }
 
 // A signal, and the kind that its changing bits should be given.
 data Part { signal: Signal, kind: Kind }
@@ -90,6 +92,17 @@ test "pauses join no two signals, and a counter that stepped by 1 may hold unles
       expect paused[at].map(field => field.kind) == [:counter(:some_frames(1))]
     }
   }
+}
+
+test "an instrument has the same fields and mirrors however it's polled" {
+  set_time_limit(120s)
+  var rng = random.new(each(0..20)), parts = List<Part>()
+  for _ in 0..1 + rng.below(4) { parts.append(random_parts(edit rng)) }
+  frames = pack(each(ByteOrder.all), parts.map(part => part.signal))
+  runs = with_random_repeats([copy frames[..700], copy frames[700..]], edit rng)
+  polled = Layout.propose(profile_runs(frames[0].size, runs))
+  shorter = Layout.propose(profile_runs(frames[0].size, without_repeats(runs)))
+  expect polled.fields == shorter.fields and polled.mirrors == shorter.mirrors
 }
 
 // With much more noise, the low byte would look like a checksum.

@@ -1,4 +1,5 @@
 // Frames that equal the one before, as when an instrument is polled faster than it updates.
+import ./layout { Layout }
 import ./profile { Profile }
 import ./signals { layout_of, printed, reports }
 import ./stating { bytes, checksum, counter, kinds, stated_layout }
@@ -134,4 +135,18 @@ test "each repeat is a miss for a stated counter, which then isn't watched" {
 test "each repeat of a wrong checksum is another miss" {
   frames = polled([[1, 1], [2, 3], [4, 4]], _ => 3)
   expect stated_layout([checksum(8, 8, :xor, (0, 0))], frames).fields.last()?.misses() == 3
+}
+
+// Short streams are where one step more or less is likeliest to tip a guess.
+test "repeats change no field in any stream of five three-bit frames, with or without a break" {
+  set_time_limit(120s)
+  cut = each(0, 2)
+  for digits in 0..8.pow(5) {
+    frames = bytes(5, at => digits / 8.pow(at) % 8)
+    runs = [copy frames[..cut], copy frames[cut..]]
+    shorter = without_repeats(runs)
+    if shorter == runs { continue }
+    expect Layout.propose(profile_runs(1, runs)).fields
+      == Layout.propose(profile_runs(1, shorter)).fields
+  }
 }

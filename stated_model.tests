@@ -2,13 +2,15 @@
 // words and calls none of the package's code.
 import random
 import ./bits { ByteOrder }
-import ./field { Method, Sign }
+import ./field { Field, Method, Sign, Stated }
 import ./layout { Layout }
 import ./monitor { Monitor }
 import ./pattern { Pattern }
 import ./stated { BadField, StatedField }
 import ./stating { checksum, counter, stated_profile, value }
-import ./streams { Run, bit_of, history, profile_runs, toggling_bits }
+import ./streams {
+  Run, bit_of, history, profile_runs, toggling_bits, with_random_repeats, without_repeats,
+}
 
 // A field's bits, least significant first. They may run off the frame.
 fn bits_of(field: StatedField) -> List<Int> {
@@ -200,6 +202,34 @@ test "a layout has the stated fields with the model's misses, and every other bi
   expect profile.bits == unstated.bits and layout.mirrors == unstated.mirrors()
 }
 
+// A layout's fields, with no misses.
+fn shapes(layout: Layout) -> List<Field> {
+  layout.fields.map(field => {
+    :stated(stated) = field.kind else return field
+    Field { ..field, kind: :stated(Frozen.of(Stated { kind: stated.kind })) }
+  })
+}
+
+test "repeats change no field but in its misses, and a monitor reports none of them" (seed: Int) {
+  var rng = random.new(seed)
+  size = 1 + rng.below(10)
+  list = acceptable_list(size, edit rng)
+  runs = with_random_repeats(random_runs(size, list, edit rng), edit rng)
+  profile = stated_profile(size, list, runs)
+  layout = Layout.propose(profile)
+  expect shapes(layout) == shapes(Layout.propose(stated_profile(size, list, without_repeats(runs))))
+  for at, field in profile.stated_fields() { expect field.misses() == misses_of(list[at], runs) }
+  expect_quiet_replay(layout, runs)
+}
+
+fn expect_quiet_replay(layout: Layout, runs: [Run]) {
+  var monitor = Monitor.new(layout)
+  for run in runs {
+    for frame in run { expect monitor.check(frame) == [] }
+    monitor.mark_break()
+  }
+}
+
 // A pattern's kind, and the bits that it names.
 fn outline(pattern: Pattern) -> (Text, List<Int>) {
   match pattern {
@@ -246,13 +276,9 @@ test "the patterns are the model's, in order, and the stated ones are reported a
 
   for field in kept { expected.push(("stated", bits_of(field))) }
   expect layout.patterns.map(pattern => outline(pattern)) == expected
+  expect_quiet_replay(layout, runs)
 
   var monitor = Monitor.new(layout)
-  for run in runs {
-    for frame in run { expect monitor.check(frame) == [] }
-    monitor.mark_break()
-  }
-
   for run in random_runs(size, list, edit rng) {
     for at, frame in run {
       broken = monitor.check(frame).filter(pattern => pattern is :stated(_))

@@ -51,6 +51,15 @@ pub fn without_repeats(runs: [Run]) -> List<Run> {
   })
 }
 
+// Gives some frames again, from a few of them to nearly all, and now and then for a long spell.
+pub fn with_random_repeats(runs: [Run], edit rng: random.Rng) -> List<Run> {
+  chance = [0.02, 0.5, 0.95][rng.below(3)]
+  runs.map(run => run.flat_map(frame => {
+    most = if rng.chance(0.01) { 100 } else { 3 }
+    List.filled(if rng.chance(chance) { 2 + rng.below(most) } else { 1 }, frame)
+  }))
+}
+
 pub fn bit_of(frame: [u8], bit: Int) -> Int { Int(frame[bit / 8]) / 2.pow(bit % 8) % 2 }
 
 // A bit's value in each frame.
