@@ -1,6 +1,6 @@
 // The laws about whole streams. This file is only here for its proofs, and the package's users
 // can't import it.
-part proofs/counters, proofs/hangs, proofs/misses, proofs/steady
+part proofs/counters, proofs/hangs, proofs/misses, proofs/repeats, proofs/steady
 
 import ./bits { ByteOrder, FrameSize, bit_of, rank }
 import ./classify { are_links_of, ever_set, has_right_number }
@@ -30,6 +30,7 @@ pub fn profile_of(size: FrameSize, stated: [StatedField], events: [Event]) -> Pr
   }
 
   claim if succeeds { result.step_count == steps_in(size, events).size }
+  claim if succeeds { result.repeat_count == repeats_in(size, events) }
   claim if succeeds {
     every bit in 0..8 * size {
       are_flips_exact(result.bits[bit], steps_in(size, events), bit)
@@ -89,6 +90,7 @@ pub fn profile_of(size: FrameSize, stated: [StatedField], events: [Event]) -> Pr
     }
 
     invariant profile.step_count == steps_in(size, events[..at]).size
+    invariant profile.repeat_count == repeats_in(size, events[..at])
     invariant every bit in 0..8 * size {
       are_flips_exact(profile.bits[bit], steps_in(size, events[..at]), bit)
     }
@@ -140,8 +142,31 @@ pub fn profile_of(size: FrameSize, stated: [StatedField], events: [Event]) -> Pr
   profile
 }
 
+// A repeat changes no flips, and no other tally that a guess goes by.
+pub fn repeat_last(edit profile: Profile) {
+  claim profile.change_count() == (old profile).change_count()
+  claim every bit in 0..profile.bits.size {
+    profile.bits[bit].rises == old profile.bits[bit].rises
+      and profile.bits[bit].falls == old profile.bits[bit].falls
+      and profile.is_constant(bit) == (old profile).is_constant(bit)
+      and (profile.bits[bit].sets > 0) == (old profile.bits[bit].sets > 0)
+  }
+
+  claim every order: ByteOrder {
+    every bit in 0..profile.bits.size {
+      profile.pair_above(bit, order) == (old profile).pair_above(bit, order)
+    }
+  }
+
+  claim succeeds
+    and profile.repeat_count == old profile.repeat_count + Int(old profile.previous is not none)
+
+  if profile.previous is some(last) { profile.add(last) }
+}
+
 pub fn layout_of(size: FrameSize, stated: [StatedField], events: [Event]) -> Layout {
   spec frames = frames_in(size, events)
+  spec changes = without_repeats(steps_in(size, events))
 
   claim fails == (not is_acceptable(stated, size) or frames.is_empty())
 
@@ -199,18 +224,19 @@ pub fn layout_of(size: FrameSize, stated: [StatedField], events: [Event]) -> Lay
     }
   }
 
-  // A counter's step held in every step of the stream.
+  // A counter's step held in every step of the stream but the repeats.
   claim if succeeds {
     every field in result.fields {
       every step in steps_in(size, events) {
-        if field.kind is :counter(pace) { keeps_pace(field, pace, step) }
+        if field.kind is :counter(pace) { step.is_repeat() or keeps_pace(field, pace, step) }
       }
     }
   }
 
-  // A counter that always moved by one amount is given a step, and isn't allowed to hold.
+  // A counter that always moved by one amount, repeats aside, is given a step and isn't said to
+  // hold.
   claim if succeeds {
-    every field in result.fields { is_steadiness_seen(field, steps_in(size, events)) }
+    every field in result.fields { is_steadiness_seen(field, changes) }
   }
 
   // A bit is marked as a copy or an inverse only if it was one in every frame, and isn't constant.
@@ -300,14 +326,14 @@ pub fn layout_of(size: FrameSize, stated: [StatedField], events: [Event]) -> Lay
 
   prove every field in layout.fields {
     every step in steps_in(size, events) {
-      if field.kind is :counter(pace) { keeps_pace(field, pace, step) }
+      if field.kind is :counter(pace) { step.is_repeat() or keeps_pace(field, pace, step) }
     }
   } by {
-    counter_held(profile, field, steps_in(size, events))
+    counter_held_between_repeats(profile, field, steps_in(size, events))
   }
 
-  prove every field in layout.fields { is_steadiness_seen(field, steps_in(size, events)) } by {
-    counter_held(profile, field, steps_in(size, events))
+  prove every field in layout.fields { is_steadiness_seen(field, changes) } by {
+    counter_held_between_repeats(profile, field, steps_in(size, events))
   }
 
   layout
@@ -366,6 +392,14 @@ pub fn report_of_hang(
   }
 
   layout = layout_of(size, stated, events)
+
+  // If a bit always flipped, no frame was a repeat.
+  prove every bit in 0..8 * size {
+    if always_flipped(steps_in(size, events), bit) {
+      repeats_in(size, events) == 0
+        and without_repeats(steps_in(size, events)) == steps_in(size, events)
+    }
+  }
 
   // A stated counter's step isn't 0, and is less than a whole turn, so a repeat breaks its rule.
   prove every field in layout.fields {
@@ -500,6 +534,8 @@ spec fn Step.is_repeat(self) -> Bool { @before == @after }
 spec fn repeats_in(size: Int, events: [Event]) -> Int {
   steps_in(size, events).count(step => step.is_repeat())
 }
+
+spec fn without_repeats(steps: [Step]) -> [Step] { steps.filter(step => not step.is_repeat()) }
 
 // It's 1 if the bit rose, -1 if it fell, and otherwise 0.
 spec fn Step.move(self, bit: Int) -> Int { bit_of(@after, bit) - bit_of(@before, bit) }

@@ -7,7 +7,7 @@
 part of proved
 
 proof fn counter_held(profile: Profile, field: Field, steps: [Step]) {
-  require has_right_number(field, profile), profile.step_count == steps.size
+  require has_right_number(field, profile), profile.change_count() == steps.size
   require every bit in 0..8 * profile.frame_size { are_flips_exact(profile.bits[bit], steps, bit) }
   require every order: ByteOrder {
     every bit in 0..8 * profile.frame_size {
