@@ -27,11 +27,6 @@ proof fn counter_held_between_repeats(profile: Profile, field: Field, steps: [St
   claim is_steadiness_seen(field, without_repeats(steps))
 
   changes = without_repeats(steps)
-  prove every bit in 0..8 * profile.frame_size {
-    are_flips_exact(profile.bits[bit], changes, bit)
-  } by {
-    repeats_add_nothing(steps, bit, bit)
-  }
 
   prove every order: ByteOrder {
     every bit in 0..8 * profile.frame_size {
