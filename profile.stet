@@ -1,4 +1,5 @@
 // The tallies of a stream of frames. They take the same memory however long the stream is.
+import hint
 import ./bits { ByteOrder, FrameSize, WrongSize, is_set }
 import ./field { Field }
 import ./mirrors { Groups, Mirror }
@@ -163,7 +164,7 @@ pub fn Profile.add(edit self, frame: [u8]) fails WrongSize {
   if @previous is some(before) {
     count_pairs(edit @pairs, edit @big_endian_pairs, before, frame)
     @step_count += 1
-    if before == frame { @repeat_count += 1 }
+    if are_same(before, frame) { @repeat_count += 1 }
   }
 
   if edit @groups is some(groups) { groups.add(frame) } else { @groups = Groups.new(frame) }
@@ -231,6 +232,12 @@ pub fn Profile.mirrors(self) -> List<Mirror> {
   }
 
   found
+}
+
+// Inlined, this crowded the loop over mirrors out of `add`, which then took 8% more instructions.
+fn are_same(before: [u8], after: [u8]) -> Bool {
+  hint.no_inline()
+  before == after
 }
 
 fn count_bits(edit bits: [BitCounts], before: [u8], after: [u8]) {
