@@ -2,6 +2,7 @@
 
 ## Open questions about the spec
 - Should a repeat be excused from a stated counter's rule? The ticket on repeats asks for the layout of the stream without them, but rules 6, 8 and 11 are about every frame, and it doesn't name them. So they're kept: patterns and misses still take in the repeats. A stated counter that's polled too fast therefore has misses, and isn't watched.
+- Is it acceptable that some guesses are worse without the repeats? In a frame where little else changes, the idle time was what showed that flags are unrelated, so two neighboring flags can now be proposed as one measured value. That's what the shorter stream gives, as the ticket asks. To mend it would change the layouts of streams with no repeats, which the ticket rules out.
 
 ## Rules that must always hold
 1. Every bit's set count and flip count is exact.

@@ -52,6 +52,7 @@ Bit 0 is the least significant bit of the first byte, and bit 8 is that of the s
 | `Profile.with_fields(size, stated)` | The same, with a list of stated fields. It fails with `BadField` if one is faulty. |
 | `profile.add(frame)` | Counts the next frame. It fails with `WrongSize` if the size is wrong. |
 | `profile.mark_break()` | Declares that the next frame doesn't follow the last. Call it after a restart, and after frames that were lost or refused. |
+| `profile.frame_count`, `profile.repeat_count` | How many frames were accepted, and how many of those were [repeats](#repeated-frames). |
 | `profile.bits[bit]` | A bit's `sets`, `rises`, `falls` and `flips()`. |
 | `profile.pair_above(bit, order)` | How often a bit flipped along with the next more significant one. |
 | `profile.stated_fields()` | The stated fields, in the order that you gave, with their misses so far. |
@@ -73,7 +74,7 @@ stream is, and counted about 30 MB of frames a second when it was timed.
 |-|-|
 | `constant` | Bits of one byte that never changed. |
 | `flag` | A bit that changes, and doesn't seem to be part of a number. |
-| `counter` | A number that keeps moving one way. It has a step only if that held without exception. If it has skipped, jittered or started over early, it's `uneven`. |
+| `counter` | A number that keeps moving one way. It has a step only if that held without exception, repeats aside. If it has skipped, jittered or started over early, it's `uneven`. |
 | `measured` | A number that tends to stay near its last value. It's `signed` if it was seen to cross zero. |
 | `noise` | Bits that flip like tossed coins, such as a checksum. |
 | `stated …` | A field that you stated. If frames broke its rule, it ends with their count, as in `, missed 3`. |
@@ -94,14 +95,35 @@ things.
 - An unsigned value that drops to 0, as at start-up, can look signed, and `field.read` then gives
   negative numbers. If a signed field has constant zeros just above it, try it as unsigned too.
 - A value that only jitters around one level, or jumps between a few, may be split in two or more.
-- If about 40% or more of the frames repeat the one before, a checksum looks like separate flags.
+- Repeats of a whole frame are left out, but a byte that often stays while others change can look
+  like separate flags, even if it's a checksum.
 - Floats, BCD, Gray codes and text aren't recognized, and a field has at most 64 bits.
 
 The monitor checks five kinds of pattern: constant bits, mirrors, guessed counters that have a step,
 bits that toggle, and stated rules. When a guessed counter first reaches a bit that had been
 constant, that's reported too, until you `forget` it. It doesn't check the step of an uneven
-counter, such as one that starts over at 100, or that steps by 5 or 0. A bit of one that toggles is
-still checked.
+counter, such as one that starts over at 100, or that steps by 5 and sometimes holds while other
+bits change. A bit of one that toggles is still checked.
+
+## Repeated frames
+
+A *repeat* is an accepted frame that equals the last accepted one in every byte, with no break
+between them. Fields are proposed as if the repeats had been left out, so their bits, byte orders
+and kinds don't depend on how fast you poll, or on an idle spell.
+
+Repeats still count as frames, and a pattern has to have held in them too. So after even one repeat:
+
+- A guessed counter is still `counter, step 1`, say, but its pattern is `step by 1 or 0`.
+- No bit is said to toggle.
+- A stated counter has a miss for each repeat, so it isn't checked. A wrong checksum is a miss each
+  time that it's repeated.
+
+If you want those checked strictly, drop the repeats yourself, for both the profile and the monitor.
+
+The guesses don't see how long an instrument stayed idle, which matters if little else in the frame
+changes. Two neighboring flags can then look like one `measured` value, and flags that change rarely
+but together look like `noise`. A flag beside a slow counter may be taken for part of it, which
+makes the counter uneven. Stating such a flag as a one-bit value keeps it apart.
 
 ## Stating the fields that you know
 
@@ -175,6 +197,8 @@ For any stated fields, and any sequence of frames and breaks, a profile's counts
 
 - Every bit's sets, rises, falls and flips are exact, and so are its counts with its neighbor in
   either byte order. None of those counts a flip across a break.
+- The count of repeats is exact. A repeat changes no count of flips, alone or with a neighbor, and
+  doesn't change which bits are constant.
 - Each stated field's misses are exact. For a `crc16`, that's against the bit-by-bit definition in
   Stet's `crc`. That its constants are those of MODBUS is only tested.
 - A frame is refused exactly if its size is wrong, and then nothing changes. That's true of a
@@ -189,10 +213,11 @@ frames is true:
   field's value is the one that it had.
 - A bit is marked as a copy or an inverse only if it was one in every frame. Every changing bit that
   always mirrored an earlier one is marked, with the earliest as its source.
-- A guessed counter's step held between every two frames with no break between them. For "step 1 or
-  0", the counter moved by one of those each time.
-- A guessed counter that always moved by the same amount is given that step. It isn't called uneven,
-  or allowed to hold. That a field is a counter at all is a guess, which is only tested.
+- A guessed counter's step held between every two frames with no break between them, unless the
+  second was a repeat. For "step 1 or 0", the counter moved by one of those each time.
+- A guessed counter that always moved by the same amount, repeats aside, is given that step. It
+  isn't called uneven or said to hold, and its pattern lets it hold exactly if there was a repeat.
+  That a field is a counter at all is a guess, which is only tested.
 - A bit has a toggling pattern exactly if it toggled, and isn't in a guessed counter that has a step
   or a stated one with no misses.
 - A stated counter or checksum is a pattern exactly if it had no misses. No constant or mirror that
@@ -203,7 +228,7 @@ frames is true:
 For any sequence of checks, breaks and forgets, a monitor reports what it should:
 
 - It starts with its layout's patterns, which include each guessed step. Each of them held
-  throughout the profiled stream.
+  throughout the profiled stream, repeats included.
 - It reports a pattern exactly if the frame breaks it and it hasn't been forgotten. A counter or a
   toggling bit is compared with the last frame that was accepted, unless a break has come since.
 - No toggling pattern is reported for the first frame, or the first after a break.
@@ -220,6 +245,8 @@ The laws about whole streams are in [proved.stet](proved.stet), with the longer 
 - The guesses: where a guessed field that changes begins and ends, its byte order, its kind and its
   sign, and `layout.byte_order()`. They're tested against made-up instruments whose layouts are
   known. No real capture has been tried, and the tests don't pin the exact thresholds in links.stet.
+- That a stream has the same fields as it would without its repeats. That's tested on random
+  instruments, with random stated fields, and on every stream of five three-bit frames.
 - That a counter which sometimes holds is given a step, and that a step is given with the right
   sign. The proofs take 201 and -55 as the same step of a byte.
 - That a constant field takes in all the constant bits next to it in its byte, unless they're
