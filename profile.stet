@@ -1,5 +1,4 @@
 // The tallies of a stream of frames. They take the same memory however long the stream is.
-import hint
 import ./bits { ByteOrder, FrameSize, WrongSize, is_set }
 import ./field { Field }
 import ./mirrors { Groups, Mirror }
@@ -234,11 +233,9 @@ pub fn Profile.mirrors(self) -> List<Mirror> {
   found
 }
 
-// Inlined, this crowded the loop over mirrors out of `add`, which then took 8% more instructions.
-fn are_same(before: [u8], after: [u8]) -> Bool {
-  hint.no_inline()
-  before == after
-}
+// With a plain `==`, `add` lost the AVX2 copy of its loop over mirrors, and took 8% more
+// instructions.
+simd fn are_same(before: [u8], after: [u8]) -> Bool { before == after }
 
 fn count_bits(edit bits: [BitCounts], before: [u8], after: [u8]) {
   require before.size == after.size, bits.size == 8 * after.size
