@@ -211,19 +211,23 @@ frames is true:
 - Each stated field is there as it was stated, with its exact misses, and no other is called stated.
 - Any other bit is in a constant field exactly if it had the same value in every frame, and that
   field's value is the one that it had.
-- A bit is marked as a copy or an inverse only if it was one in every frame. Every changing bit that
-  always mirrored an earlier one is marked, with the earliest as its source.
-- A guessed counter's step held between every two frames with no break between them, unless the
-  second was a repeat. For "step 1 or 0", the counter moved by one of those each time.
-- A guessed counter that always moved by the same amount, repeats aside, is given that step. It
-  isn't called uneven or said to hold, and its pattern lets it hold exactly if there was a repeat.
-  That a field is a counter at all is a guess, which is only tested.
+- `layout.mirrors` calls a bit a copy or an inverse only if it was one in every frame. It has every
+  changing bit that always mirrored an earlier one, with the earliest as its source.
+- If a guessed counter has a step, it moved by that step from each frame to the next, breaks and
+  repeats aside. It wraps at the field's width. For "step 1 or 0", it moved by one of those.
+- If a guessed counter always moved by the same amount, breaks and repeats aside, it's given that
+  step. Its pattern then lets it hold exactly if there was a repeat.
 - A bit has a toggling pattern exactly if it toggled, and isn't in a guessed counter that has a step
   or a stated one with no misses.
-- A stated counter or checksum is a pattern exactly if it had no misses. No constant or mirror that
-  names a stated bit is a pattern, and all the others are.
-- `field.read` returns the number that the field's bits spell, in two's complement if it's signed.
-  It returns none exactly if the field doesn't lie inside the frame.
+- A stated counter or checksum is a pattern exactly if it had no misses.
+- Each constant bit and each listed mirror is a pattern, unless it names a stated bit. So two bits
+  whose source is a stated bit aren't checked against each other.
+- `field.read` returns the number that the field's bits spell, in two's complement if its kind is
+  `signed`. So a counter never reads as negative. The answer is none exactly if the field doesn't
+  lie inside the frame.
+
+It isn't proved that a guess is right. A steady counter may be joined to the flag beside it, and the
+two called uneven. A signed value may be called unsigned, or a checksum taken for part of a value.
 
 For any sequence of checks, breaks and forgets, a monitor reports what it should:
 
@@ -236,6 +240,10 @@ For any sequence of checks, breaks and forgets, a monitor reports what it should
   second.
 - None of its calls panics.
 
+A monitor only checks those patterns, and [repeats](#repeated-frames) leave it fewer. If the profile
+had even one repeat, no bit toggled, every stated counter missed and every guessed one may hold. So
+an instrument that hangs isn't reported.
+
 The laws about whole streams are in [proved.stet](proved.stet), with the longer proofs in
 [proofs/](proofs). The rest are claims on `Layout`, `Field.read`, `Profile.with_fields`,
 `Profile.add` and the monitor's methods.
@@ -245,8 +253,9 @@ The laws about whole streams are in [proved.stet](proved.stet), with the longer 
 - The guesses: where a guessed field that changes begins and ends, its byte order, its kind and its
   sign, and `layout.byte_order()`. They're tested against made-up instruments whose layouts are
   known. No real capture has been tried, and the tests don't pin the exact thresholds in links.stet.
-- That a stream has the same fields as it would without its repeats. That's tested on random
-  instruments, with random stated fields, and on every stream of five three-bit frames.
+- That a stream has the same fields as it would without its repeats, apart from their misses. That's
+  tested on random instruments, with random stated fields, and on every stream of five three-bit
+  frames.
 - That a counter which sometimes holds is given a step, and that a step is given with the right
   sign. The proofs take 201 and -55 as the same step of a byte.
 - That a constant field takes in all the constant bits next to it in its byte, unless they're
