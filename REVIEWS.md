@@ -73,3 +73,86 @@ README.md or NOTES.md names the first five, or part of them. Each could still hu
 6. **Should README.md warn that a fast, smooth value may be split?** A little-endian
    round(12000 + 9000 sin(n / 45)) is two measured values, one in each byte, with no byte order. Waves
    whose largest step was near 200 or 1,000 were split 87 times in 100, and none at 150 or less.
+
+## 2027-01-09, second review, at 7acfbfe
+
+Three more bugs, all in the guesses, and each gives wrong readings with no warning. Nothing
+panicked. The code hasn't changed since the review above, so its bugs and questions still stand.
+
+That review mostly guessed from clean streams, so I tried these, through a caller that isn't
+committed:
+- Captures with faults: a blank or garbled frame, flipped bits, and "no reading" codes.
+- Neighbors that depend on each other: alarms, sign flags, parity, complements and twin channels.
+- Captures made of several sessions or short bursts, and timestamps from seconds to nanoseconds.
+- 28 kinds of signal alone, and 11,664 streams with two unrelated signals side by side, in both
+  orders. Only 10 of those streams got a wrong layout.
+- 1,000 instruments with a CRC. Stating any one field left the other guesses as they were. Playing
+  the stream backward, or inverting every bit, moved no boundary and changed no byte order.
+- Both demos.
+
+Below, n and r(n) are as above, and t(p) is min(n mod p, p - n mod p). A value is 16 bits,
+little-endian and in two's complement, unless it says otherwise. Each bug's input gives the same
+result with 300,000 frames.
+
+### Bugs
+
+**1. One blank or garbled frame joins a bit of the next byte to a number, and spoils its readings.**
+- Input: let v be -100 + t(400) + r(n) mod 4. Profile [0, 0, 0], as an instrument might send at
+  power-up, and then the frames [v's two bytes, 0x0d].
+- Right: bits 0-15 are a signed value, and [53, 0, 0x0d] reads as 53. That's what was sent, and what
+  the program gives without the first frame. Bit 16 is no longer constant, but it flipped only once,
+  and stayed set through 25 changes of sign. README.md's warning about zeros at start-up is only
+  that an unsigned value can look signed.
+- Got: bits 0-16 are `measured, signed`, and that frame reads as -65483. Every reading of 0 or more
+  is out by 65,536.
+- A counter goes wrong too. After [0, 0] and then [0xa5, n mod 256], bits 7-15 are one counter, and
+  [0xa5, 100] reads as 201.
+- How often: of 200 instruments with a counter and two values between constant bytes, a number took
+  in a bit of another byte in 99 with a blank first frame, 136 with a blank frame later, and 142 with
+  one random frame. None did with no fault, with up to ten single flipped bits, or with a break
+  declared after the blank first frame.
+
+**2. A flag that shows a value's sign is joined to it, and the value is called unsigned.**
+- Input: with the same v, profile [v's two bytes, 1 if v >= 0 and else 0]. That's like a battery's
+  current, followed by a "charging" flag.
+- Right: bits 0-15 are a signed value, so [50, 0, 1] reads as 50 and [206, 255, 0] as -50. Bit 16 is
+  a flag that inverts the sign. SPEC.md expects bits that invert one another, and README.md says
+  that a value is `signed` if it was seen to cross zero. The value and the flag come out right if
+  the flag is bit 17.
+- Got: bits 0-16 are `measured, unsigned`, and those frames read as 65586 and 65486. The printed
+  layout shows no flag and no inverse. It's the same for a big-endian value with the flag before it.
+- How often: in 100 of 100 slow waves around zero, and in 91 of 100 if the flag means v > 0.
+- A flag before a little-endian value can reverse its order. For [1 if v < 0 and else 0, v's two
+  bytes], bits `8-15 0` are a big-endian value and the high byte is eight flags, so a later 300 reads
+  as 44. That happened for waves of up to 200 each way, and not from 300 up.
+
+**3. An occasional "no reading" code cuts the top bits off a smooth value.**
+- Input: let v be 500 + t(1000) + r(n) mod 4. Profile v's two bytes, but send 0xffff in their place
+  when n mod 200 is 199. That's 15 frames of the 3,000.
+- Right: bits 0-9 are in one little-endian value, and [132, 3] reads as 900, as it does without the
+  codes. The value moves gradually, and its carries are still there in the other frames. README.md
+  and NOTES.md warn that dropouts to 0 can change a value's sign, but not that it can be split.
+- Got: bits 0-7 are `measured, unsigned`, bits 8 to 15 are eight flags, and that frame reads as 132.
+- How often: of 100 slow waves with 0xffff in random frames, 13 lost bits at one frame in 1,000, 41
+  at three, and 78 at ten. With 0x8000 as the code, it was 5, 29 and 68.
+
+### For the owner to decide
+
+README.md or NOTES.md names the first three, or part of them.
+
+1. **Should one corrupt frame turn off a stated checksum?** State byte 2 as the xor of bytes 0-1.
+   Profile [0xa5, n mod 256, their xor], with the 0xa5 of frame 1,234 changed to 0xa4. The row ends
+   with `missed 1`, so the checksum isn't watched, and that frame still makes bit 0 a flag. A monitor
+   then reports nothing for [0xa4, 0, 0].
+2. **Should a counter's top bits be flags if they only change between sessions?** Profile the 32-bit
+   little-endian Unix time 1799452800 + n mod 300 + 86400 (n div 300), with a break before each new
+   300. That's five minutes a day for ten days. It's an 11-bit counter and nine flags, so it reads as
+   wrapping every 2,048 seconds.
+3. **Should a value be split because the frames come faster than it updates?** Let v be
+   round(1000 sin((n div 10) / 15)), and profile [v's two bytes, 0, n mod 256]. The counter means that
+   no frame is a repeat, and bits 0 to 5 become six flags. With n in place of n div 10, it's one
+   signed value. The ticket says that the layout shouldn't depend on how fast you poll.
+4. **Should README.md warn that a scaled value may be split?** A 32-bit
+   625 (200 + t(400) + r(n) mod 2), like sixteenths of a degree sent as ten-thousandths, is two
+   measured values, in bits 0-3 and 4-17. Of 120 slow, slightly noisy waves, 99 were split when
+   multiplied by 25, and 119 by 100. None was by 5 or 10.
