@@ -1,7 +1,7 @@
 // Frames that equal the one before, as when an instrument is polled faster than it updates.
 import ./layout { Layout }
 import ./profile { Profile }
-import ./signals { layout_of, printed, reports }
+import ./signals { draws, layout_of, printed, reports }
 import ./stating { bytes, checksum, counter, kinds, stated_layout }
 import ./streams { Run, profile_runs, without_repeats }
 
@@ -37,17 +37,6 @@ test "the count of repeats matches a model that keeps every frame" (flags: List<
   expect profile.frame_count == runs.sum(run => run.size)
   expect profile.frame_count - profile.repeat_count == without_repeats(runs).sum(run => run.size)
 }
-
-// The ticket's r(0), r(1) and so on.
-fn draws() -> List<u8> {
-  var x = 1
-  List.filled_by(2000, _ => {
-    x = (1_103_515_245 * x + 12_345) % (1 << 31)
-    u8.wrap(x / 65_536)
-  })
-}
-
-expect draws()[..4] == [198, 126, 129, 107]
 
 // Gives frame n so many times in a row.
 fn polled(frames: [List<u8>], times: fn(Int) -> Int) -> Run {

@@ -51,6 +51,17 @@ pub fn dice(width: Int, seed: Int) -> Signal {
   signal(width, _ => rng.below(1 << width))
 }
 
+// The tickets' r(0), r(1) and so on.
+pub fn draws() -> List<u8> {
+  var x = 1
+  List.filled_by(3000, _ => {
+    x = (1_103_515_245 * x + 12_345) % (1 << 31)
+    u8.wrap(x / 65_536)
+  })
+}
+
+expect draws()[..4] == [198, 126, 129, 107]
+
 // Packs signals one after another. Little-endian fills each byte from its least significant bit,
 // and big-endian from its most.
 pub fn pack(order: ByteOrder, signals: [Signal]) -> List<List<u8>> {
