@@ -33,3 +33,27 @@ test "two mirrored flags above a value aren't its sign" {
   frames: Run = List.filled_by(3000, n => le(values[n] + 7400 + 0xc000 * (n / 70 % 2)))
   expect kinds(layout_of(frames)) == ["0-13: measured, unsigned", "14: flag", "15: flag"]
 }
+
+test "a blank first frame adds no bit to a value" {
+  blanks: Run = List.filled(each(1, 5), [0, 0, 0])
+  layout = layout_of(blanks + current().map(c => le(c) + [0x0d]))
+  expect kinds(layout) == [
+    "0-15: measured, signed",
+    "16: flag",
+    "17: constant 0x0",
+    "18: flag",
+    "19: flag",
+    "20-23: constant 0x0",
+  ]
+
+  expect layout.byte_order() == :little_endian and layout.fields[0].read([53, 0, 0x0d]) == 53
+}
+
+test "a blank first frame adds no bit to a counter" {
+  frames: Run = List.filled_by(3000, n => [0xa5, u8.wrap(n)])
+  fields = layout_of([[0, 0]] + frames).fields
+  expect fields.filter(field => field.kind is :flag).map(field => field.low_bit) == [0, 2, 5, 7]
+  counter = fields[fields.size - 1]
+  expect counter.kind is :counter(_) and counter.low_bit == 8 and counter.width == 8
+  expect counter.read([0xa5, 100]) == 100
+}
