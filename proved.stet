@@ -224,6 +224,18 @@ pub fn layout_of(size: FrameSize, stated: [StatedField], events: [Event]) -> Lay
     }
   }
 
+  // A guessed bit that differs in just one frame, repeats aside, is a flag or is in a counter that
+  // has a step.
+  claim if succeeds {
+    every field in result.fields {
+      every bit in 0..8 * size {
+        if field.covers(bit) and differs_once(fresh_frames_in(size, events), bit) {
+          field.kind is :flag | :counter(:every_frame(_) | :some_frames(_)) | :stated(_)
+        }
+      }
+    }
+  }
+
   // A counter's step held in every step of the stream but the repeats.
   claim if succeeds {
     every field in result.fields {
@@ -491,6 +503,17 @@ spec fn frames_in(size: Int, events: [Event]) -> [List<u8>] {
   if last is :frame(frame) and frame.size == size { earlier + [frame] } else { earlier }
 }
 
+// The same, without the repeats.
+spec fn fresh_frames_in(size: Int, events: [Event]) -> [List<u8>] {
+  last = events.last() else return []
+  earlier = events[..events.size - 1]
+  if last is :frame(frame) and frame.size == size and latest_in(size, earlier) != some(frame) {
+    fresh_frames_in(size, earlier) + [frame]
+  } else {
+    fresh_frames_in(size, earlier)
+  }
+}
+
 // The last frame of the right size, unless a break has come since.
 spec fn latest_in(size: Int, events: [Event]) -> List<u8>? {
   :frame(frame) = try events.last() else return none
@@ -579,6 +602,12 @@ spec fn is_pair_exact(
 
 spec fn never_changed(frames: [List<u8>], bit: Int) -> Bool {
   every frame in frames { bit_of(frame, bit) == bit_of(frames[0], bit) }
+}
+
+// Whether a bit is set in just one frame of several, or in all but one.
+spec fn differs_once(frames: [List<u8>], bit: Int) -> Bool {
+  sets = frames.count(frame => bit_of(frame, bit) == 1)
+  frames.size > 1 and (sets == 1 or sets == frames.size - 1)
 }
 
 spec fn always_flipped(steps: [Step], bit: Int) -> Bool {

@@ -1,0 +1,68 @@
+// Bits that differ in just one frame, as when that frame is blank or garbled.
+import random
+import ./bits { ByteOrder }
+import ./layout { Layout }
+import ./signals { fixed, layout_of, pack, signal, wave }
+import ./stating { kinds, stated_layout, value }
+import ./streams {
+  Run, history, profile_runs, runs_of, wide_runs, with_random_repeats, without_repeats,
+}
+
+fn expect_no_outlier_in_a_number(runs: [Run]) {
+  [first, ..] = runs.flat_map(run => run) else return
+  shorter = without_repeats(runs)
+  for field in Layout.propose(profile_runs(first.size, runs)).fields {
+    if field.kind is not (:measured(_) | :noise | :counter(:uneven)) { continue }
+    for bit in field.bits() {
+      values = history(shorter, bit)
+      expect 1 < values.sum() < values.size - 1
+    }
+  }
+}
+
+test "only a counter with a step has a bit that differs in one frame" (
+  arrays: List<List<[u8; 3]>>,
+  seed: Int,
+) {
+  var rng = random.new(seed)
+  expect_no_outlier_in_a_number(with_random_repeats(runs_of(arrays), edit rng))
+  expect_no_outlier_in_a_number(with_random_repeats(wide_runs(seed), edit rng))
+}
+
+test "a blank or garbled frame adds no constant bit to a number, wherever it comes" {
+  set_time_limit(120s)
+  var rng = random.new(each(0..40))
+  numbers = [
+    signal(8, at => at),
+    wave(16, 0.0, 900.0, 2.0, rng.below(1000)),
+    wave(8, 128.0, 100.0, 1.0, rng.below(1000)),
+  ]
+
+  signals = numbers.flat_map(number => [fixed(8, rng.below(256)), number]) + [fixed(8, 0xff)]
+  var frames = pack(each(ByteOrder.all), signals)
+  is_blank = rng.chance(0.5)
+  bad = frames[0].map(_ => if is_blank { u8(0) } else { u8(rng.below(256)) })
+  frames.insert([0, rng.below(frames.size), frames.size][rng.below(3)], bad)
+  cut = rng.below(frames.size)
+  expect_no_outlier_in_a_number(
+    with_random_repeats([copy frames[..cut], copy frames[cut..]], edit rng)
+  )
+}
+
+// The blank frame flips bit 7 once, and bit 8 flips in every other step, as in a large step's
+// carry.
+test "a blank frame doesn't reverse a number's bytes" {
+  frames: Run = List.filled_by(300, n => [u8(0x80 + n / 256), u8.wrap(n)])
+  expect kinds(layout_of([[0, 0]] + frames)).has("8-15 0: counter, step 1 or 0")
+}
+
+test "a counter's last carry shows its byte order, though it came in the last frame" {
+  frames: Run = List.filled_by(257, n => [u8(n / 256), u8.wrap(n)])
+  expect kinds(layout_of(frames))[0] == "8-15 0: counter, step 1"
+}
+
+test "a stated field keeps a bit that differs in one frame" {
+  frames: Run = List.filled_by(300, n => [0xa5, u8.wrap(n)])
+  expect kinds(stated_layout([value(0, 16, :little_endian)], [[0, 0]] + frames))
+    == ["0-15: stated value, unsigned"]
+}
