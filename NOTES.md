@@ -20,6 +20,7 @@
 13. Repeats don't change where a field begins or ends, its byte order, or what kind of field it is. A repeat is an accepted frame that equals the last accepted frame in every byte, with no break between them.
 14. The count of repeats is exact.
 15. In a stream with no repeats, every frame counts toward the guesses.
+16. A bit that differs in just one frame, repeats aside, is never part of a guessed number, except a counter that has a step. It's a flag, and isn't constant.
 
 ## Other rules
 - A bit that differs only across a break isn't constant. It's proposed as a flag.

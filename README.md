@@ -65,7 +65,7 @@ Bit 0 is the least significant bit of the first byte, and bit 8 is that of the s
 | `monitor.mark_break()` | Lets the next frame's counters and toggling bits be anywhere. |
 | `monitor.forget(pattern)` | Stops checking a pattern that turned out to be an accident. |
 
-A profile keeps no history. It takes about 500 bytes for each byte of a frame, however long the
+A profile keeps no history. It takes about 550 bytes for each byte of a frame, however long the
 stream is, and counted about 30 MB of frames a second when it was timed.
 
 ## Reading a layout
@@ -104,6 +104,22 @@ bits that toggle, and stated rules. When a guessed counter first reaches a bit t
 constant, that's reported too, until you `forget` it. It doesn't check the step of an uneven
 counter, such as one that starts over at 100, or that steps by 5 and sometimes holds while other
 bits change. A bit of one that toggles is still checked.
+
+## Captures that mislead
+
+Frames can't always settle what was sent, so a believable table can still have a wrong number in it.
+Each of these has one rule. Where the rule stops, [state the field](#stating-the-fields-that-you-know),
+which overrides them all.
+
+**One blank or garbled frame.** With the repeats left out, a bit that differs in just one frame is a
+flag, unless it's stated or is in a counter that has a step. It isn't constant, so it isn't watched
+as one.
+
+- That goes for a value's own bits too. If it was negative in just one frame, its sign bits are
+  flags. Capture for longer, or state it.
+- The rule stops at two bad frames, and at a bit that also changes in good ones. And a bad frame can
+  still make a counter uneven, or split off its top bits. Leave such frames out, and call
+  `mark_break` in their place.
 
 ## Repeated frames
 
@@ -198,7 +214,7 @@ For any stated fields, and any sequence of frames and breaks, a profile's counts
 - Every bit's sets, rises, falls and flips are exact, and so are its counts with its neighbor in
   either byte order. None of those counts a flip across a break.
 - The count of repeats is exact. A repeat changes no count of flips, alone or with a neighbor, and
-  doesn't change which bits are constant.
+  doesn't change which bits are constant, or which differ in just one frame.
 - Each stated field's misses are exact. For a `crc16`, that's against the bit-by-bit definition in
   Stet's `crc`. That its constants are those of MODBUS is only tested.
 - A frame is refused exactly if its size is wrong, and then nothing changes. That's true of a
@@ -211,6 +227,8 @@ frames is true:
 - Each stated field is there as it was stated, with its exact misses, and no other is called stated.
 - Any other bit is in a constant field exactly if it had the same value in every frame, and that
   field's value is the one that it had.
+- A guessed bit that differs in just one frame, repeats aside, is a flag or is in a counter that has
+  a step.
 - `layout.mirrors` calls a bit a copy or an inverse only if it was one in every frame. It has every
   changing bit that always mirrored an earlier one, with the earliest as its source.
 - If a guessed counter has a step, it moved by that step from each frame to the next, breaks and

@@ -3,6 +3,7 @@
 // A number can only span bytes that have the same order. So the choice for one byte affects the
 // links on both its sides, and the best choice for the whole frame is found by dynamic programming.
 import ./bits { ByteOrder, bit_above }
+import ./classify { can_run_past }
 import ./links { link_above }
 import ./profile { Profile }
 
@@ -67,5 +68,6 @@ fn evidence_above(profile: Profile, bit: Int, order: ByteOrder) -> F64 {
   }
 
   link = link_above(profile, bit, order) else return 0.0
-  if link.bond() is none or link.bond() == :loose { 0.0 } else { link.evidence() }
+  if link.bond() is none or link.bond() == :loose { return 0.0 }
+  if link.has_outlier and not can_run_past(profile, bit, order) { 0.0 } else { link.evidence() }
 }

@@ -21,6 +21,7 @@ pub fn field_from(
 
   claim result.low_bit == low_bit and result.width <= room and is_honest(result, profile)
   claim has_right_number(result, profile) and result.kind is not :stated(_)
+  claim keeps_outliers_apart(result, profile)
   claim if result.byte_order is some(own) { own == order } else { low_bit % 8 + result.width <= 8 }
 
   if profile.is_constant(low_bit) { return constant_from(profile, low_bit, room) }
@@ -38,9 +39,29 @@ pub fn field_from(
 
   prove every place in 0..width { field.bit_at(place) == bit_above(low_bit, place, order) }
 
+  prove if field.kind is :measured(_) | :noise | :counter(:uneven) {
+    every place in 0..width { not profile.is_outlier(bit_above(low_bit, place, order)) }
+  }
+
+  prove every bit: Int {
+    if field.covers(bit) { field.bits().has(bit) }
+  }
+
   // These are the links that `has_right_number` asks a counter for.
   prove are_links_of(joints.map(joint => joint.link), field, profile)
   field
+}
+
+// Whether a number that starts at this bit, or lower, would take in the bit above it.
+pub fn can_run_past(profile: Profile, bit: Int, order: ByteOrder) -> Bool {
+  for width in 2..=max_width {
+    low_bit = bit_above(bit, 2 - width, order)
+    if not (0 <= low_bit < profile.bits.size) { break }
+    if profile.is_constant(low_bit) or profile.stated.has(low_bit) { break }
+    if joints_from(profile, low_bit, order, width, false).size + 1 == width { return true }
+  }
+
+  false
 }
 
 fn constant_from(profile: Profile, low_bit: Size, room: Int) -> Field {
@@ -69,9 +90,9 @@ fn joints_from(
   room: Int,
   is_packed: Bool,
 ) -> List<Joint> {
-  require low_bit < profile.bits.size, room >= 1
+  require low_bit < profile.bits.size, 1 <= room <= max_width
 
-  claim result.size < room
+  claim result.size < room and not rests_on_one_frame(result)
   claim every place in 1..=result.size { is_changing(profile, bit_above(low_bit, place, order)) }
   claim every place, joint in result {
     joint.link.is_between(
@@ -95,7 +116,17 @@ fn joints_from(
     joints.push(Joint { link, bond })
   }
 
+  while rests_on_one_frame(joints) { _ = joints.pop() }
   joints
+}
+
+// One blank or garbled frame flips unrelated bits together, just as a carry would. So an outlier is
+// only trusted in a counter whose step held in that frame too.
+fn rests_on_one_frame(joints: [Joint]) -> Bool {
+  require joints.size < max_width
+
+  joints.any(joint => joint.link.has_outlier)
+    and pace_of(joints.map(joint => joint.link)) is :uneven
 }
 
 fn can_extend(joints: [Joint], bond: Bond) -> Bool {
@@ -117,6 +148,11 @@ fn number_kind(joints: [Joint]) -> Kind? {
   require joints.size < max_width
 
   claim result is not some(:constant(_) | :stated(_))
+  claim if result is some(:measured(_) | :noise | :counter(:uneven))
+      and not rests_on_one_frame(joints) {
+    every joint in joints { not joint.link.has_outlier }
+  }
+
   claim if result is some(:counter(pace)) { is_pace_of(pace, joints.map(joint => joint.link)) }
 
   bottom = try joints.first()
@@ -136,7 +172,18 @@ fn number_kind(joints: [Joint]) -> Kind? {
 
 // Whether a field was guessed, and what it says is what the tallies give.
 pub spec fn is_sound_guess(field: Field, profile: Profile) -> Bool {
-  field.kind is not :stated(_) and is_honest(field, profile) and has_right_number(field, profile)
+  field.kind is not :stated(_)
+    and is_honest(field, profile)
+    and has_right_number(field, profile)
+    and keeps_outliers_apart(field, profile)
+}
+
+// Whether a number that has no step also has no bit that differs in just one frame.
+pub spec fn keeps_outliers_apart(field: Field, profile: Profile) -> Bool {
+  field.kind is not (:measured(_) | :noise | :counter(:uneven))
+    or every bit in 0..profile.bits.size {
+      if field.covers(bit) { not profile.is_outlier(bit) }
+    }
 }
 
 // Whether a constant field has only constant bits, and any other field has none.

@@ -18,7 +18,13 @@ const max_followed_share = 0.95
 
 // The tallies of a bit and the next more significant one. Both have flipped. The steps leave out
 // the repeats, so that no guess depends on how fast the instrument was polled.
-pub data Link { steps: Size, lower: BitCounts, upper: BitCounts, pair: PairCounts }
+pub data Link {
+  steps: Size,
+  lower: BitCounts,
+  upper: BitCounts,
+  pair: PairCounts,
+  has_outlier: Bool,  // One of the two, or each, differs in just one frame.
+}
 
 pub type Bond =
   | twin   // Neither flips without the other, as in a number's sign bits.
@@ -41,7 +47,8 @@ pub fn link_above(profile: Profile, bit: Int, order: ByteOrder) -> Link? {
   lower = profile.bits[bit]
   upper = profile.bits[bit_above(bit, 1, order)]
   if lower.flips() == 0 or upper.flips() == 0 { return none }
-  Link { steps: profile.change_count(), lower, upper, pair }
+  has_outlier = profile.is_outlier(bit) or profile.is_outlier(bit_above(bit, 1, order))
+  Link { steps: profile.change_count(), lower, upper, pair, has_outlier }
 }
 
 // Returns none if the two bits seem unrelated.
@@ -168,4 +175,5 @@ pub spec fn Link.is_between(
     and profile.bits.get(lower) == @lower
     and profile.bits.get(upper) == @upper
     and profile.pair_above(lower, order) == @pair
+    and @has_outlier == (profile.is_outlier(lower) or profile.is_outlier(upper))
 }

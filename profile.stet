@@ -32,6 +32,9 @@ pub type Profile {
   pub readonly repeat_count: Size,
   pub readonly bits: List<BitCounts>,
 
+  // For each bit, how many of its sets came in repeats.
+  internal readonly repeat_sets: List<Size>,
+
   // Item i pairs bit i with bit i + 1.
   pairs: List<PairCounts>,
 
@@ -51,7 +54,7 @@ pub type Profile {
   claim if @groups is some(groups) { groups.first_frame.size == @frame_size }
   claim (@groups is none) == (@frame_count == 0)
   claim if @previous is some(frame) { frame.size == @frame_size }
-  claim @repeat_count <= @step_count
+  claim @repeat_count <= @step_count and @repeat_sets.size == @bits.size
 
   // A bit that has flipped has been seen both set and clear.
   claim every counts in @bits {
@@ -71,6 +74,7 @@ pub fn Profile.new(frame_size: FrameSize) -> Profile {
     step_count: 0,
     repeat_count: 0,
     bits: List.filled(8 * frame_size, BitCounts {}),
+    repeat_sets: List.filled(8 * frame_size, Size(0)),
     pairs: List.filled(8 * frame_size - 1, PairCounts {}),
     big_endian_pairs: List.filled(frame_size - 1, PairCounts {}),
     groups: none,
@@ -110,6 +114,13 @@ pub fn Profile.add(edit self, frame: [u8]) fails WrongSize {
 
   claim if succeeds {
     @repeat_count == old @repeat_count + Int(old @previous == some(frame))
+  }
+
+  claim if succeeds {
+    every bit in 0..@bits.size {
+      @repeat_sets[bit]
+        == old @repeat_sets[bit] + Int(old @previous == some(frame) and is_set(frame, bit))
+    }
   }
 
   // With nothing to follow, no bit has flipped.
@@ -163,7 +174,10 @@ pub fn Profile.add(edit self, frame: [u8]) fails WrongSize {
   if @previous is some(before) {
     count_pairs(edit @pairs, edit @big_endian_pairs, before, frame)
     @step_count += 1
-    if are_same(before, frame) { @repeat_count += 1 }
+    if are_same(before, frame) {
+      @repeat_count += 1
+      count_sets(edit @repeat_sets, frame)
+    }
   }
 
   if edit @groups is some(groups) { groups.add(frame) } else { @groups = Groups.new(frame) }
@@ -204,6 +218,15 @@ pub fn Profile.is_constant(self, bit: Int) -> Bool {
 // The steps that aren't repeats. Every flip came in one of them, so with this for its count of
 // steps, a tally of flips is that of the stream without its repeats.
 internal fn Profile.change_count(self) -> Size { @step_count - @repeat_count }
+
+// Whether a bit is an outlier: with the repeats left out, it differs in just one frame.
+internal fn Profile.is_outlier(self, bit: Int) -> Bool {
+  require 0 <= bit < @bits.size
+
+  frames = @frame_count - @repeat_count
+  sets = @bits[bit].sets - @repeat_sets[bit]
+  frames > 1 and (sets == 1 or sets == frames - 1)
+}
 
 // Whether a bit has flipped in every step, and there has been one.
 internal fn Profile.toggles(self, bit: Int) -> Bool {
@@ -263,6 +286,16 @@ fn count_byte(edit bits: [BitCounts], before: u8, after: u8) {
   for bit in 0..8 {
     bits[bit].rises += ((after & ~before) >> bit) & 1
     bits[bit].falls += ((before & ~after) >> bit) & 1
+  }
+}
+
+fn count_sets(edit sets: [Size], frame: [u8]) {
+  require sets.size == 8 * frame.size
+
+  claim every bit in 0..sets.size { sets[bit] == old sets[bit] + Int(is_set(frame, bit)) }
+
+  for byte, value in frame {
+    for bit in 0..8 { sets[8 * byte + bit] += (value >> bit) & 1 }
   }
 }
 

@@ -33,6 +33,13 @@ pub fn profile_of(size: FrameSize, stated: [StatedField], events: [Event]) -> Pr
   claim if succeeds { result.repeat_count == repeats_in(size, events) }
   claim if succeeds {
     every bit in 0..8 * size {
+      result.is_outlier(bit) == differs_once(fresh_frames_in(size, events), bit)
+        and not (result.is_outlier(bit) and result.is_constant(bit))
+    }
+  }
+
+  claim if succeeds {
+    every bit in 0..8 * size {
       are_flips_exact(result.bits[bit], steps_in(size, events), bit)
     }
   }
@@ -91,6 +98,13 @@ pub fn profile_of(size: FrameSize, stated: [StatedField], events: [Event]) -> Pr
 
     invariant profile.step_count == steps_in(size, events[..at]).size
     invariant profile.repeat_count == repeats_in(size, events[..at])
+    invariant profile.frame_count - profile.repeat_count == fresh_frames_in(size, events[..at]).size
+    invariant every bit in 0..8 * size {
+      profile.repeat_sets[bit] <= profile.repeat_count
+        and profile.bits[bit].sets - profile.repeat_sets[bit]
+          == fresh_frames_in(size, events[..at]).count(frame => bit_of(frame, bit) == 1)
+    }
+
     invariant every bit in 0..8 * size {
       are_flips_exact(profile.bits[bit], steps_in(size, events[..at]), bit)
     }
@@ -149,6 +163,7 @@ pub fn repeat_last(edit profile: Profile) {
     profile.bits[bit].rises == old profile.bits[bit].rises
       and profile.bits[bit].falls == old profile.bits[bit].falls
       and profile.is_constant(bit) == (old profile).is_constant(bit)
+      and profile.is_outlier(bit) == (old profile).is_outlier(bit)
       and (profile.bits[bit].sets > 0) == (old profile.bits[bit].sets > 0)
   }
 
