@@ -57,3 +57,11 @@ test "a blank first frame adds no bit to a counter" {
   expect counter.kind is :counter(_) and counter.low_bit == 8 and counter.width == 8
   expect counter.read([0xa5, 100]) == 100
 }
+
+test "an occasional 0xffff doesn't cut a value short" {
+  values = level()
+  frames: Run = List.filled_by(3000, n => le(if n % 200 == 199 { 0xffff } else { values[n] }))
+  field = layout_of(frames).fields[0]
+  expect field.kind is :measured(_) and field.byte_order == :little_endian
+  expect field.low_bit == 0 and field.width >= 10 and field.read([132, 3]) == 900
+}
