@@ -4,7 +4,8 @@ import ./bits { ByteOrder }
 import ./field { Field, Kind }
 import ./layout { Layout }
 import ./signals {
-  Signal, dice, fields_beside_clock, layout_of, pack, signal, switch, tremor, wave, with_repeats,
+  Signal, dice, fields_beside_clock, layout_of, little, pack, signal, switch, tremor, wave,
+  with_repeats, within_byte,
 }
 import ./streams { profile_runs, with_random_repeats, without_repeats }
 
@@ -156,4 +157,36 @@ test "neither order is favored, so frames with their bytes reversed have the mir
   })
 
   expect backward.sorted_by(((bits, _)) => bits[0]) == forward
+}
+
+test "a smooth value reads back as it was sent, whatever its \"no reading\" code is" {
+  set_time_limit(120s)
+  var rng = random.new(each(0..12))
+  code = each(0xffff, 0x8000, 0x7fff, 0)
+
+  // It's either signed, or fills most of the range of 9 to 12 bits.
+  half = F64(256 << rng.below(4))
+  value = wave(16, each(0.0, half), 0.9 * half, 2.0 * rng.float(), rng.below(1_000_000))
+  chance = 0.002 + 0.008 * rng.float()
+  sent = signal(16, at => if rng.chance(chance) { code } else { value.values[at] })
+  order = each(ByteOrder.all)
+  low_bit = if order is :little_endian { 0 } else { 8 }
+  field = layout_of(pack(order, [sent])).fields.first_where(field => field.low_bit == low_bit)
+  for at, frame in pack(order, [value]) { expect field?.read(frame) == value.values[at] }
+}
+
+// Near the middle of its range, the alarm often flips along with the value's top bit.
+test "an alarm isn't taken for a top bit that a code has spoiled" {
+  value = wave(8, 128.0, 100.0, 2.0, each(0..5))
+  limit = each(122, 124, 132, 134)
+  alarm = signal(8, at => Int(value.values[at] > limit))
+  expect layout_of(pack(:little_endian, [value, alarm])).fields[..2]
+    == [within_byte(0, 8, :measured(:unsigned)), within_byte(8, 1, :flag)]
+}
+
+test "nor is a flag that shows when a noisy value is well above zero" {
+  value = wave(16, 0.0, 30.0, 4.0, each(0..5))
+  charging = signal(8, at => Int(value.values[at] > 4))
+  expect layout_of(pack(:little_endian, [value, charging])).fields[..2]
+    == [little(0, 16, :measured(:signed)), within_byte(16, 1, :flag)]
 }
