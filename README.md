@@ -121,6 +121,16 @@ as one.
   still make a counter uneven, or split off its top bits. Leave such frames out, and call
   `mark_break` in their place.
 
+**An occasional "no reading" code,** such as 0xffff or 0x8000. A smooth value takes in the next bit
+up if that flips with its top bit too often for chance, and only occasionally without it. The code
+has to show in the carries just below, too.
+
+- The code isn't recognized, so `field.read` gives a number for it, which may look real. Test a
+  frame for the code before you read it. Bits that only the code changes may be flags, or sign bits.
+- The rule stops at about one code in 100 frames, and at top bits that seldom carried. It also stops
+  at the end of a byte whose top bits always flip together, as in a value that only crosses 256.
+  Leave out the frames with the code, and call `mark_break` in their place.
+
 ## Repeated frames
 
 A *repeat* is an accepted frame that equals the last accepted one in every byte, with no break

@@ -4,7 +4,7 @@
 // links on both its sides, and the best choice for the whole frame is found by dynamic programming.
 import ./bits { ByteOrder, bit_above }
 import ./classify { can_run_past }
-import ./links { link_above }
+import ./links { Link, link_above }
 import ./profile { Profile }
 
 // A stated field's order counts for less than any link that the tallies show. So it only settles
@@ -68,6 +68,13 @@ fn evidence_above(profile: Profile, bit: Int, order: ByteOrder) -> F64 {
   }
 
   link = link_above(profile, bit, order) else return 0.0
-  if link.bond() is none or link.bond() == :loose { return 0.0 }
-  if link.has_outlier and not can_run_past(profile, bit, order) { 0.0 } else { link.evidence() }
+  if is_joined(profile, link, bit, order) { link.evidence() } else { 0.0 }
+}
+
+// Most links can be judged alone. An outlier's, or one that a code has spoiled, depends on the
+// number below it.
+fn is_joined(profile: Profile, link: Link, bit: Int, order: ByteOrder) -> Bool {
+  has_bond = link.bond() is some(bond) and bond is not :loose
+  if has_bond and not link.has_outlier { return true }
+  (has_bond or link.may_be_carry()) and can_run_past(profile, bit, order)
 }

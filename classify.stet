@@ -5,6 +5,10 @@ import ./links { Bond, Link, link_above }
 import ./pace { is_pace_of, pace_of }
 import ./profile { Profile }
 
+// A "no reading" code may flip a bit alone once for every so many flips of the value's lowest bit.
+// That allows for a code in about one frame of 100.
+const min_flips_per_stray = 20
+
 // A link inside a field, and why its bits were joined.
 data Joint { link: Link, bond: Bond }
 
@@ -107,12 +111,7 @@ fn joints_from(
   while joints.size + 1 < room {
     bit = bit_above(low_bit, joints.size, order)
     link = link_above(profile, bit, order) else break
-    bond = link.bond() else break
-
-    // A checksum looks just like noise, so noise stops at the end of its byte. But if a value ends
-    // partway through a byte, noise in the rest of that byte is likely the next value's bottom.
-    if bond is :loose and bit % 8 == 7 and not (is_packed and joints.size < 8) { break }
-    if not can_extend(joints, bond) { break }
+    bond = joining_bond(joints, link, bit % 8 == 7, is_packed) else break
     joints.push(Joint { link, bond })
   }
 
@@ -129,7 +128,13 @@ fn rests_on_one_frame(joints: [Joint]) -> Bool {
     and pace_of(joints.map(joint => joint.link)) is :uneven
 }
 
-fn can_extend(joints: [Joint], bond: Bond) -> Bool {
+// Why a number goes on through the link above its joints, or none if it ends there.
+fn joining_bond(joints: [Joint], link: Link, ends_byte: Bool, is_packed: Bool) -> Bond? {
+  if link.bond() is some(bond) and can_extend(joints, bond, ends_byte, is_packed) { return bond }
+  if is_spoiled_carry(joints, link, ends_byte) { :carry } else { none }
+}
+
+fn can_extend(joints: [Joint], bond: Bond, ends_byte: Bool, is_packed: Bool) -> Bool {
   match bond {
     :count | :carry => true
 
@@ -139,8 +144,29 @@ fn can_extend(joints: [Joint], bond: Bond) -> Bool {
 
     // A number's noise is never above its twins, which are at its top, or the bits that count.
     :faint => not joints.any(joint => joint.bond is :twin)
+
+    // A checksum looks just like noise, so noise stops at the end of its byte. But if a value ends
+    // partway through a byte, noise in the rest of that byte is likely the next value's bottom.
     :loose => not joints.any(joint => joint.bond is :twin | :count)
+      and (not ends_byte or (is_packed and joints.size < 8))
   }
+}
+
+// Whether a link would be a carry, but for a value's jumps to a "no reading" code and back. High in
+// a value, those can flip a bit more often than its carries do.
+fn is_spoiled_carry(joints: [Joint], link: Link, ends_byte: Bool) -> Bool {
+  if not joints.any(joint => joint.bond is :carry | :faint) { return false }
+
+  // Above twins that end with their byte, it's more likely a flag that goes by the sign.
+  if ends_byte and joints.last()?.bond == :twin { return false }
+
+  // This goes by the value's own moves, and not by the steps. Otherwise neighbors that are seldom
+  // updated, but at the same times, would pass.
+  if link.upper_alone() > joints[0].link.lower.flips() / min_flips_per_stray { return false }
+
+  // A code spoils the carries just below too, and an alarm that goes by the value doesn't.
+  nearest = joints.filter(joint => joint.bond is not :twin)
+  nearest.last_items(3).any(joint => joint.link.upper_alone() > 0) and link.may_be_carry()
 }
 
 // Returns none if the joined bits are better taken as separate flags.

@@ -66,6 +66,14 @@ pub fn Link.evidence(self) -> F64 { @flip_evidence() + @direction_evidence() }
 
 pub fn Link.is_busy(self) -> Bool { share(@lower.flips(), @steps) >= busy_share }
 
+// Whether the upper bit follows the lower too often for chance, or for one bad frame, however often
+// it also flips alone.
+pub fn Link.may_be_carry(self) -> Bool {
+  @pair.together() > 2
+    and share(@pair.together(), @lower.flips()) > share(@upper_alone(), @lower_stays())
+    and @flip_evidence() >= min_evidence
+}
+
 // At the top of a number, a carry sends the two bits opposite ways, as from 01 to 10. Only a
 // change of sign, from 11 to 00, sends them the same way. A number that wraps around does both.
 pub fn Link.is_sign_change(self) -> Bool { share(@pair.same_way, @pair.together()) > 0.9 }
