@@ -65,3 +65,16 @@ test "an occasional 0xffff doesn't cut a value short" {
   expect field.kind is :measured(_) and field.byte_order == :little_endian
   expect field.low_bit == 0 and field.width >= 10 and field.read([132, 3]) == 900
 }
+
+test "an xor checksum isn't taken for a value's low byte" {
+  values = level()
+  layout = layout_of(List.filled_by(3000, n => {
+    status: u8 = if n % 1000 < 500 { 0x80 } else { 0 }
+    value = le(values[n])
+    [status, value[0], value[1], status ^ value[0] ^ value[1]]
+  }))
+
+  expect kinds(layout)[1..3] == ["7: flag", "8-17: measured, unsigned"]
+  expect layout.byte_order() == :little_endian
+  expect layout.fields[2].read([0x80, 90, 2, 216]) == 602
+}
