@@ -131,6 +131,16 @@ has to show in the carries just below, too.
   at the end of a byte whose top bits always flip together, as in a value that only crosses 256.
   Leave out the frames with the code, and call `mark_break` in their place.
 
+**An xor checksum beside a value's high byte.** It seems to carry into that byte, just as the low
+byte does. Of two such bytes, the low one is that whose own carries are clean further down from its
+top bit, where a carry is clean if the upper bit never flipped without the lower.
+
+- The checksum is then a field of its own, which often looks `measured`.
+- The rule stops if the two are equally clean, as when the checksum's other bytes only change its
+  noisy bits, or when a bad frame or a code has spoiled both. Either may then be chosen, and a tie
+  tends to go to little-endian. If the byte at one end of a frame is part of a number, or looks like
+  one, state it as an `:xor`, and see whether it misses.
+
 ## Repeated frames
 
 A *repeat* is an accepted frame that equals the last accepted one in every byte, with no break

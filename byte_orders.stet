@@ -58,7 +58,7 @@ fn Scores.better_order(self) -> ByteOrder {
 
 // The evidence that a number runs on from the top bit of a byte.
 fn evidence_above(profile: Profile, bit: Int, order: ByteOrder) -> F64 {
-  require 0 <= bit < profile.bits.size
+  require 0 <= bit < profile.bits.size, bit % 8 == 7
 
   // No guessed number runs into or out of a stated field, whatever the tallies say.
   lower = profile.stated.field_at(bit)
@@ -68,7 +68,11 @@ fn evidence_above(profile: Profile, bit: Int, order: ByteOrder) -> F64 {
   }
 
   link = link_above(profile, bit, order) else return 0.0
-  if is_joined(profile, link, bit, order) { link.evidence() } else { 0.0 }
+  if not is_joined(profile, link, bit, order) { return 0.0 }
+  rival = cleaner_rival(profile, link, bit, order) else return link.evidence()
+
+  // The link still counts for something, so that the rest of the frame can overrule the rival.
+  min(link.evidence(), rival.evidence()) / 2.0
 }
 
 // Most links can be judged alone. An outlier's, or one that a code has spoiled, depends on the
@@ -77,4 +81,29 @@ fn is_joined(profile: Profile, link: Link, bit: Int, order: ByteOrder) -> Bool {
   has_bond = link.bond() is some(bond) and bond is not :loose
   if has_bond and not link.has_outlier { return true }
   (has_bond or link.may_be_carry()) and can_run_past(profile, bit, order)
+}
+
+// The link into the same byte from its other side, if that side is the likelier low byte. An xor
+// of a value carries into the high byte just as the low byte does, but whatever else it covers
+// spoils the carries within it. Twins are left out, since a byte of sign bits is perfectly clean.
+fn cleaner_rival(profile: Profile, link: Link, bit: Int, order: ByteOrder) -> Link? {
+  (top, other): (Int, ByteOrder) = match order {
+    :little_endian => (bit + 16, :big_endian)
+    :big_endian => (bit - 16, :little_endian)
+  }
+
+  if not (0 <= top < profile.bits.size) or profile.stated.has(top) { return none }
+  rival = try link_above(profile, top, other)
+  is_cleaner = clean_carries(profile, top, other) > clean_carries(profile, bit, order)
+  are_carries = link.bond() != :twin and rival.bond() is some(:carry | :count)
+  if is_cleaner and are_carries and is_joined(profile, rival, top, other) { rival } else { none }
+}
+
+// How many of a byte's bits in a row, from its top down, flipped whenever the bit above them did.
+fn clean_carries(profile: Profile, top: Int, order: ByteOrder) -> Int {
+  require 0 <= top < profile.bits.size, top % 8 == 7
+
+  var count = 0
+  while count < 8 and link_above(profile, top - count, order)?.upper_alone() == 0 { count += 1 }
+  count
 }
