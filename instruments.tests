@@ -184,9 +184,10 @@ test "an alarm isn't taken for a top bit that a code has spoiled" {
     == [within_byte(0, 8, :measured(:unsigned)), within_byte(8, 1, :flag)]
 }
 
-test "nor is a flag that shows when a noisy value is well above zero" {
+test "nor is a flag that shows when a noisy value is a little above zero" {
   value = wave(16, 0.0, 30.0, 4.0, each(0..5))
-  charging = signal(8, at => Int(value.values[at] > 4))
+  limit = each(2..=4)
+  charging = signal(8, at => Int(value.values[at] > limit))
   expect layout_of(pack(:little_endian, [value, charging])).fields[..2]
     == [little(0, 16, :measured(:signed)), within_byte(16, 1, :flag)]
 }
