@@ -78,3 +78,12 @@ test "an xor checksum isn't taken for a value's low byte" {
   expect layout.byte_order() == :little_endian
   expect layout.fields[2].read([0x80, 90, 2, 216]) == 602
 }
+
+test "a wave of eight frames to a cycle keeps its sign" {
+  layout = layout_of(List.filled_by(3000, n => {
+    le((1000.0 * (0.77 * F64(n)).sin()).round().to_int() else panic("a wave is finite"))
+  }))
+
+  expect kinds(layout) == ["0-15: measured, signed"] and layout.byte_order() == :little_endian
+  expect layout.fields[0].read([117, 253]) == -651
+}
