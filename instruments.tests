@@ -4,8 +4,8 @@ import ./bits { ByteOrder }
 import ./field { Field, Kind }
 import ./layout { Layout }
 import ./signals {
-  Signal, dice, fields_beside_clock, layout_of, little, pack, signal, switch, tremor, wave,
-  with_repeats, within_byte,
+  Signal, dice, fields_beside_clock, layout_of, little, pack, signal, switch, tremor, vibration,
+  wave, with_repeats, within_byte,
 }
 import ./streams { profile_runs, with_random_repeats, without_repeats }
 
@@ -190,4 +190,35 @@ test "nor is a flag that shows when a noisy value is a little above zero" {
   charging = signal(8, at => Int(value.values[at] > limit))
   expect layout_of(pack(:little_endian, [value, charging])).fields[..2]
     == [little(0, 16, :measured(:signed)), within_byte(16, 1, :flag)]
+}
+
+// A quick value's low bits may be split off, so this allows for that.
+test "a quick wave's top field is signed, and reads as the top of what was sent" {
+  set_time_limit(120s)
+  var rng = random.new(each(0..100))
+  swing = 2.0.pow(4.0 + 9.5 * rng.float())
+  value = vibration(16, swing, 4.0 + 8.0 * rng.float(), rng.below(1_000_000))
+  order = each(ByteOrder.all)
+  frames = pack(order, [value])
+  sign_bit = if order is :little_endian { 15 } else { 7 }
+  top = layout_of(frames).fields.first_where(field => field.bits().has(sign_bit))
+    else panic("every bit is in a field")
+
+  expect top.kind == :measured(:signed)
+  for at, frame in frames {
+    expect top.read(frame) == value.values[at] >> (16 - top.width)
+  }
+}
+
+test "mirrored flags that flip often aren't the sign of a value, a checksum or a counter" {
+  flag = switch(0.15, each(0..5))
+  below = each(wave(8, 128.0, 100.0, 2.0, 11), dice(8, 12), signal(8, at => at))
+  frames = pack(:little_endian, [below, flag, flag, signal(6, _ => 0)])
+  expect layout_of(frames).fields[1..3] == [within_byte(8, 1, :flag), within_byte(9, 1, :flag)]
+}
+
+test "nor are they the sign of a heartbeat that they keep time with" {
+  flag = signal(1, at => at / 5)
+  frames = pack(:little_endian, [signal(1, at => at), flag, flag, signal(5, _ => 0)])
+  expect layout_of(frames).fields[..3] == List.filled_by(3, bit => within_byte(bit, 1, :flag))
 }

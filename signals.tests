@@ -1,4 +1,5 @@
 // Made-up instruments, whose true layouts are known.
+import math { tau }
 import random
 import ./bits { ByteOrder }
 import ./field { Field, Kind }
@@ -25,6 +26,15 @@ pub fn wave(width: Int, middle: F64, swing: F64, noise: F64, seed: Int) -> Signa
   signal(width, at => {
     level = middle + swing * (F64(at) / period).sin() + noise * rng.normal()
     level.round().to_int() else panic("a wave is finite")
+  })
+}
+
+// A wave around zero with so many frames to a cycle, and a little noise.
+pub fn vibration(width: Int, swing: F64, cycle: F64, seed: Int) -> Signal {
+  var rng = random.new(seed)
+  signal(width, at => {
+    level = swing * (tau * F64(at) / cycle).sin() + rng.normal()
+    level.round().to_int() else panic("a vibration is finite")
   })
 }
 
