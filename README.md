@@ -141,6 +141,13 @@ top bit, where a carry is clean if the upper bit never flipped without the lower
   tends to go to little-endian. If the byte at one end of a frame is part of a number, or looks like
   one, state it as an `:xor`, and see whether it misses.
 
+**A quick signed wave.** Two or more bits that copy each other are the sign of the bits below if they
+flip in 10% to 80% of the steps, and depend on the bit just below in when they flip or which way.
+
+- The rule stops at about four frames to a cycle, and at a wave so large that it has only one sign
+  bit. Look for an unsigned value under busy flags, and state them together as a signed value.
+- The wave's low bits may still be split off, since it moves fast.
+
 ## Repeated frames
 
 A *repeat* is an accepted frame that equals the last accepted one in every byte, with no break

@@ -1,9 +1,9 @@
 // Captures that are easy to misread, with the numbers that were really sent.
 import ./signals { draws, layout_of }
-import ./stating { kinds }
+import ./stating { kinds, stated_layout, value }
 import ./streams { Run }
 
-fn le(value: Int) -> List<u8> { [u8.wrap(value), u8.wrap(value >> 8)] }
+fn le(number: Int) -> List<u8> { [u8.wrap(number), u8.wrap(number >> 8)] }
 
 // It climbs by 1 from `low` for half the period and comes back, with a little noise.
 fn triangle(low: Int, period: Int) -> List<Int> {
@@ -70,8 +70,8 @@ test "an xor checksum isn't taken for a value's low byte" {
   values = level()
   layout = layout_of(List.filled_by(3000, n => {
     status: u8 = if n % 1000 < 500 { 0x80 } else { 0 }
-    value = le(values[n])
-    [status, value[0], value[1], status ^ value[0] ^ value[1]]
+    sent = le(values[n])
+    [status, sent[0], sent[1], status ^ sent[0] ^ sent[1]]
   }))
 
   expect kinds(layout)[1..3] == ["7: flag", "8-17: measured, unsigned"]
@@ -79,11 +79,19 @@ test "an xor checksum isn't taken for a value's low byte" {
   expect layout.fields[2].read([0x80, 90, 2, 216]) == 602
 }
 
-test "a wave of eight frames to a cycle keeps its sign" {
-  layout = layout_of(List.filled_by(3000, n => {
+fn quick_wave() -> Run {
+  List.filled_by(3000, n => {
     le((1000.0 * (0.77 * F64(n)).sin()).round().to_int() else panic("a wave is finite"))
-  }))
+  })
+}
 
+test "a wave of eight frames to a cycle keeps its sign" {
+  layout = layout_of(quick_wave())
   expect kinds(layout) == ["0-15: measured, signed"] and layout.byte_order() == :little_endian
   expect layout.fields[0].read([117, 253]) == -651
+}
+
+test "it's still signed if all but its lowest sign bit are stated" {
+  expect kinds(stated_layout([value(11, 5)], quick_wave()))
+    == ["0-10: measured, signed", "11-15: stated value, unsigned"]
 }

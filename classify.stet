@@ -144,6 +144,7 @@ fn can_extend(joints: [Joint], bond: Bond, ends_byte: Bool, is_packed: Bool) -> 
 
     // A number's noise is never above its twins, which are at its top, or the bits that count.
     :faint => not joints.any(joint => joint.bond is :twin)
+    :sign => not joints.any(joint => joint.bond is :twin | :count)
 
     // A checksum looks just like noise, so noise stops at the end of its byte. But if a value ends
     // partway through a byte, noise in the rest of that byte is likely the next value's bottom.
@@ -187,8 +188,9 @@ fn number_kind(joints: [Joint]) -> Kind? {
   carries = joints.count(joint => joint.bond is :carry | :faint)
   if pace is not :uneven or counts > carries { return :counter(pace) }
 
-  measured =
-    Kind.measured(if joints[joints.size - 1].link.is_sign_change() { :signed } else { :unsigned })
+  top = joints[joints.size - 1]
+  is_signed = top.bond is :sign or top.link.is_sign_change()
+  measured = Kind.measured(if is_signed { :signed } else { :unsigned })
   if carries > 0 { return measured }
 
   // Status flags often change together, and without a carry nothing says that they're a number.

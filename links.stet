@@ -16,6 +16,9 @@ const max_noisy_share = 0.8
 // Noise follows up to this share of the flips below it. It comes near that in a vibrating value.
 const max_followed_share = 0.95
 
+// The sign of a wave with 20 frames to a cycle has this share of flips. A slower one shows a carry.
+const min_quick_sign_share = 0.1
+
 // The tallies of a bit and the next more significant one. Both have flipped. The steps leave out
 // the repeats, so that no guess depends on how fast the instrument was polled.
 pub data Link {
@@ -23,6 +26,7 @@ pub data Link {
   lower: BitCounts,
   upper: BitCounts,
   pair: PairCounts,
+  is_copied: Bool,    // The next bit up flips exactly when the upper one does, and the same way.
   has_outlier: Bool,  // One of the two, or each, differs in just one frame.
 }
 
@@ -31,6 +35,7 @@ pub type Bond =
   | count  // The upper bit flips when the lower falls and not when it rises, or the reverse.
   | carry  // The upper bit seldom flips without the lower, as in a number that moves gradually.
   | faint  // It's loose, but a carry seems to tilt the odds.
+  | sign   // The upper bit is the lowest sign bit of a wave that's too quick to show a carry.
   | hint   // It looks like a carry, but the upper bit has flipped too seldom to be sure.
   | loose  // They flip together about half the time, as in the noise at the bottom of a number.
 
@@ -45,10 +50,13 @@ pub fn link_above(profile: Profile, bit: Int, order: ByteOrder) -> Link? {
 
   pair = try profile.pair_above(bit, order)
   lower = profile.bits[bit]
-  upper = profile.bits[bit_above(bit, 1, order)]
+  upper_bit = bit_above(bit, 1, order)
+  upper = profile.bits[upper_bit]
   if lower.flips() == 0 or upper.flips() == 0 { return none }
-  has_outlier = profile.is_outlier(bit) or profile.is_outlier(bit_above(bit, 1, order))
-  Link { steps: profile.change_count(), lower, upper, pair, has_outlier }
+  has_outlier = profile.is_outlier(bit) or profile.is_outlier(upper_bit)
+  is_copied = profile.pair_above(upper_bit, order)?.same_way == upper.flips()
+    and profile.bits.get(bit_above(bit, 2, order))?.flips() == upper.flips()
+  Link { steps: profile.change_count(), lower, upper, pair, is_copied, has_outlier }
 }
 
 // Returns none if the two bits seem unrelated.
@@ -57,6 +65,7 @@ pub fn Link.bond(self) -> Bond? {
   if @is_exact_count() or @is_rough_count() { return :count }
   if @is_carry() { return :carry }
   if @is_faint_carry() { return :faint }
+  if @is_quick_sign() { return :sign }
   if @is_loose() { return :loose }
   if @upper_alone() == 0 and @flip_evidence() >= min_hint { :hint } else { none }
 }
@@ -124,6 +133,16 @@ fn Link.is_faint_carry(self) -> Bool {
     and @is_loose()
     and @flip_evidence() >= 2.0 * min_evidence
     and evidence_of_bias(@pair.together(), @upper.flips()) >= min_evidence
+}
+
+// A quick wave crosses zero in strides that are too long to show a carry. But its sign bits copy
+// one another, and still depend on the bit below, in when they flip or in which way. Mirrored flags
+// don't, unless they keep time with a heartbeat.
+fn Link.is_quick_sign(self) -> Bool {
+  @is_copied
+    and min_quick_sign_share <= share(@upper.flips(), @steps) <= max_noisy_share
+    and @lower_stays() > 0
+    and @flip_evidence() + evidence_of_bias(@pair.same_way, @pair.together()) >= 2.0 * min_evidence
 }
 
 fn Link.is_loose(self) -> Bool {
