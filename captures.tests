@@ -95,3 +95,17 @@ test "it's still signed if all but its lowest sign bit are stated" {
   expect kinds(stated_layout([value(11, 5)], quick_wave()))
     == ["0-10: measured, signed", "11-15: stated value, unsigned"]
 }
+
+test "a flag that shows a value's sign isn't joined to it" {
+  layout = layout_of(current().map(c => le(c) + [u8(Int(c >= 0))]))
+  expect kinds(layout) == ["0-15: measured, signed", "16: flag", "17-23: constant 0x0"]
+  expect layout.byte_order() == :little_endian
+  expect layout.fields[0].read([50, 0, 1]) == 50 and layout.fields[0].read([206, 255, 0]) == -50
+  expect "{layout}".lines().has("bit 16 inverts bit 7")
+}
+
+test "nor is one that comes just before a big-endian value" {
+  layout = layout_of(current().map(c => [u8(Int(c >= 0))] + le(c).reversed()))
+  expect kinds(layout) == ["0: flag", "1-7: constant 0x0", "16-23 8-15: measured, signed"]
+  expect layout.byte_order() == :big_endian
+}
