@@ -222,3 +222,43 @@ test "nor are they the sign of a heartbeat that they keep time with" {
   frames = pack(:little_endian, [signal(1, at => at), flag, flag, signal(5, _ => 0)])
   expect layout_of(frames).fields[..3] == List.filled_by(3, bit => within_byte(bit, 1, :flag))
 }
+
+test "a signed value of whole bytes reads back as it was sent, under a flag that inverts its sign" {
+  set_time_limit(120s)
+  var rng = random.new(each(0..4))
+  width = each(16, 24, 32, 56, 64)
+  order = each(ByteOrder.all)
+  value = wave(width, 0.0, 2.0.pow(4.0 + 7.0 * rng.float()), 1.0, rng.below(1_000_000))
+  charging = signal(1, at => Int(value.values[at] >= 0))
+
+  // The rest of the flag's byte is idle, or is noise that might have taken the flag in.
+  rest = each(signal(7, _ => 0), dice(7, rng.below(1_000_000)))
+  signals = [value, charging, rest]
+  frames = pack(order, if order is :big_endian { signals.reversed() } else { copy signals[..] })
+  fields = layout_of(frames).fields
+  expect fields.has(within_byte(if order is :big_endian { 0 } else { width }, 1, :flag))
+  found = fields.first_where(field => field.width == width)
+  for at, frame in frames { expect found?.read(frame) == value.values[at] }
+}
+
+test "a flag that inverts a sign starts no number, though the sign changes as often as noise does" {
+  value = tremor(16, 10.0, 0.0, each(0..5))
+  charging = signal(1, at => Int(value.values[at] >= 0))
+  expect layout_of(pack(:little_endian, [value, charging, dice(7, 9)])).fields
+    == [little(0, 16, :measured(:signed)), within_byte(16, 1, :flag), within_byte(17, 7, :noise)]
+}
+
+test "an unsigned value keeps a top bit that inverts the one below, unless it's over whole bytes" {
+  (below, width) = each((0, 9), (0, 16), (0, 18), (4, 17), (4, 13))
+  value = wave(width, F64(1 << (width - 1)), 100.0, 1.0, 1)
+  frames = pack(:little_endian, [signal(below, _ => 0), value, signal(24 - below - width, _ => 0)])
+  expect layout_of(frames).fields.has(little(below, width, :measured(:unsigned)))
+}
+
+// The two always flip together, so only the frames themselves show that they aren't inverses.
+test "a value keeps its 17th bit if that once equaled the one below, across a break" {
+  frames = pack(:little_endian, [wave(24, 65_536.0, 100.0, 1.0, 1)])
+  expect layout_of(frames).fields[0] == little(0, 16, :measured(:signed))
+  expect Layout.propose(profile_runs(3, [frames, [[0, 0x80, 1]]])).fields[0]
+    == little(0, 17, :measured(:unsigned))
+}
