@@ -27,7 +27,7 @@
 - A pattern stays in force after a frame has broken it, until the caller forgets it.
 - The monitor checks constants, mirrors, steps, bits that toggle and stated rules. It doesn't check the step of a guessed counter that starts over early, or that steps by 5 and sometimes holds while other bits change.
 - Forgetting a pattern never adds another, so two bits whose mirrors are forgotten aren't checked against each other.
-- A guessed value whose top bits only ever flip together, and the same way, is signed. So an unsigned 3839 with a few dropouts to 0 is read as -257. Top bits that flip opposite ways, as from 0x7ff to 0x800, are those of an unsigned value.
+- A guessed value whose top bits only ever flip together, and the same way, is signed. So an unsigned 3839 with a few dropouts to 0 is read as -257. Top bits that flip opposite ways, as from 0x7ff to 0x800, are those of an unsigned value, unless the upper one is a sign flag as README.md describes.
 - Bytes that show no order take that of a neighbor that does, or of a stated field.
 - Fields are listed in the order of their lowest-numbered bits.
 - Constant bits aren't listed as mirrors of one another.

@@ -148,6 +148,16 @@ flip in 10% to 80% of the steps, and depend on the bit just below in when they f
   bit. Look for an unsigned value under busy flags, and state them together as a signed value.
 - The wave's low bits may still be split off, since it moves fast.
 
+**A flag that shows a value's sign,** such as "charging" after a current. Where a measured value would
+be two or more whole bytes and one more bit on top, and that bit always inverts the one below it,
+the bit is a flag and the value is signed.
+
+- An unsigned value that wanders across 65536 is read that way too. State it if that's what you have.
+- The rule stops at a value of one byte, or one that starts partway through a byte. It also stops if
+  the flag failed to invert the sign in any frame, even a blank one, if a second flag follows it in
+  step, or if it's beside the value's low byte. If a number has a bit or two beyond its whole bytes,
+  try stating those as one-bit values.
+
 ## Repeated frames
 
 A *repeat* is an accepted frame that equals the last accepted one in every byte, with no break

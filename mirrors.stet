@@ -97,6 +97,12 @@ pub fn Groups.mirror_at(self, bit: Size) -> Mirror? {
   Mirror { bit, source, is_inverse: is_set(@first_frame, bit) != is_set(@first_frame, source) }
 }
 
+pub fn Groups.are_inverses(self, bit: Size, other: Size) -> Bool {
+  require bit < @leaders.size, other < @leaders.size
+
+  @leaders[bit] == @leaders[other] and is_set(@first_frame, bit) != is_set(@first_frame, other)
+}
+
 pub spec fn Groups.agree_in(self, frame: [u8]) -> Bool {
   frame.size == @first_frame.size and every bit, leader in @leaders {
     differs(@first_frame, frame, bit) == differs(@first_frame, frame, leader)

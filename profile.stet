@@ -235,6 +235,13 @@ internal fn Profile.toggles(self, bit: Int) -> Bool {
   @step_count > 0 and @bits[bit].flips() == @step_count
 }
 
+// Whether two bits have been opposite in every frame, and there has been one.
+internal fn Profile.are_inverses(self, bit: Int, other: Int) -> Bool {
+  require 0 <= bit < @bits.size, 0 <= other < @bits.size
+
+  @groups is some(groups) and groups.are_inverses(bit, other)
+}
+
 // Each changing bit that has always copied or inverted an earlier one, with the earliest of those.
 pub fn Profile.mirrors(self) -> List<Mirror> {
   claim every mirror in result {
