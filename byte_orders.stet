@@ -94,9 +94,9 @@ fn cleaner_rival(profile: Profile, link: Link, bit: Int, order: ByteOrder) -> Li
 
   if not (0 <= top < profile.bits.size) or profile.stated.has(top) { return none }
   rival = try link_above(profile, top, other)
+  if rival.bond() is not some(:carry | :count) or link.bond() == :twin { return none }
   is_cleaner = clean_carries(profile, top, other) > clean_carries(profile, bit, order)
-  are_carries = link.bond() != :twin and rival.bond() is some(:carry | :count)
-  if is_cleaner and are_carries and is_joined(profile, rival, top, other) { rival } else { none }
+  if is_cleaner and is_joined(profile, rival, top, other) { rival } else { none }
 }
 
 // How many of a byte's bits in a row, from its top down, flipped whenever the bit above them did.

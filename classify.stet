@@ -78,12 +78,13 @@ fn is_sign_flag(profile: Profile, bit: Int, width: Int, order: ByteOrder) -> Boo
   is_above_whole_bytes and 0 <= sign < profile.bits.size and profile.are_inverses(bit, sign)
 }
 
-// Whether a number that starts at this bit, or lower, would take in the bit above it.
-pub fn can_run_past(profile: Profile, bit: Int, order: ByteOrder) -> Bool {
-  for width in 2..=max_width {
-    low_bit = bit_above(bit, 2 - width, order)
-    if not (0 <= low_bit < profile.bits.size) { break }
+// Whether a number that starts in a byte would run on from its top bit.
+pub fn can_run_past(profile: Profile, top: Int, order: ByteOrder) -> Bool {
+  require 0 <= top < profile.bits.size, top % 8 == 7
+
+  for low_bit in reverse top - 7..=top {
     if profile.is_constant(low_bit) or profile.stated.has(low_bit) { break }
+    width = top - low_bit + 2
     if joints_from(profile, low_bit, order, width, false).size + 1 == width { return true }
   }
 

@@ -172,11 +172,12 @@ pub fn Profile.add(edit self, frame: [u8]) fails WrongSize {
   // With nothing to follow, the frame is compared with itself, so no bit flips.
   count_bits(edit @bits, if @previous is some(before) { before[..] } else { frame }, frame)
   if @previous is some(before) {
-    count_pairs(edit @pairs, edit @big_endian_pairs, before, frame)
     @step_count += 1
     if are_same(before, frame) {
       @repeat_count += 1
       count_sets(edit @repeat_sets, frame)
+    } else {
+      count_pairs(edit @pairs, edit @big_endian_pairs, before, frame)
     }
   }
 
@@ -301,9 +302,15 @@ fn count_sets(edit sets: [Size], frame: [u8]) {
 
   claim every bit in 0..sets.size { sets[bit] == old sets[bit] + Int(is_set(frame, bit)) }
 
-  for byte, value in frame {
-    for bit in 0..8 { sets[8 * byte + bit] += (value >> bit) & 1 }
-  }
+  for byte, value in frame { count_byte_sets(edit sets[8 * byte..8 * byte + 8], value) }
+}
+
+fn count_byte_sets(edit sets: [Size], value: u8) {
+  require sets.size == 8
+
+  claim every bit in 0..8 { sets[bit] == old sets[bit] + Int(((value >> bit) & 1) == 1) }
+
+  for bit in 0..8 { sets[bit] += (value >> bit) & 1 }
 }
 
 fn count_pairs(
