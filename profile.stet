@@ -54,6 +54,7 @@ pub type Profile {
   claim if @groups is some(groups) { groups.first_frame.size == @frame_size }
   claim (@groups is none) == (@frame_count == 0)
   claim if @previous is some(frame) { frame.size == @frame_size }
+  claim if @previous is some(frame) { @groups is some(groups) and groups.agree_in(frame) }
   claim @repeat_count <= @step_count and @repeat_sets.size == @bits.size
 
   // A bit that has flipped has been seen both set and clear.
@@ -171,17 +172,25 @@ pub fn Profile.add(edit self, frame: [u8]) fails WrongSize {
 
   // With nothing to follow, the frame is compared with itself, so no bit flips.
   count_bits(edit @bits, if @previous is some(before) { before[..] } else { frame }, frame)
+  is_repeat = @previous is some(last) and are_same(last, frame)
   if @previous is some(before) {
-    @step_count += 1
-    if are_same(before, frame) {
-      @repeat_count += 1
-      count_sets(edit @repeat_sets, frame)
-    } else {
+    if not is_repeat {
       count_pairs(edit @pairs, edit @big_endian_pairs, before, frame)
     }
+
+    @step_count += 1
   }
 
-  if edit @groups is some(groups) { groups.add(frame) } else { @groups = Groups.new(frame) }
+  // A repeat can't part any mirrors.
+  if is_repeat {
+    @repeat_count += 1
+    count_sets(edit @repeat_sets, frame)
+  } else if edit @groups is some(groups) {
+    groups.add(frame)
+  } else {
+    @groups = Groups.new(frame)
+  }
+
   @stated.add(@previous, frame)
   @frame_count += 1
   @previous = frame
