@@ -1,8 +1,7 @@
 # Notes
 
 ## Open questions about the spec
-- Should a repeat be excused from a stated counter's rule? The ticket on repeats asks for the layout of the stream without them, but rules 6, 8 and 11 are about every frame, and it doesn't name them. So they're kept: patterns and misses still take in the repeats. A stated counter that's polled too fast therefore has misses, and isn't watched.
-- Is it acceptable that some guesses are worse without the repeats? In a frame where little else changes, the idle time was what showed that flags are unrelated, so two neighboring flags can now be proposed as one measured value. That's what the shorter stream gives, as the ticket asks. To mend it would change the layouts of streams with no repeats, which the ticket rules out.
+None.
 
 ## Rules that must always hold
 1. Every bit's set count and flip count is exact.
@@ -42,9 +41,9 @@
 - A guessed counter that sometimes holds while other bits change is uneven unless the tallies settle its step, which in a long stream means a step of 1 or -1.
 - A guessed counter that only held in repeats has the kind `counter, step 5`, say, but its pattern is `step by 5 or 0`. That lets it hold in any frame, and not just in a repeat.
 - No bit flips in a repeat, so after even one, no bit is said to toggle.
-- A repeat is a miss for every stated counter, and for a stated checksum if the frame that it repeats was one.
+- Misses and patterns are facts about every frame. So a repeat is a miss for every stated counter, and for a stated checksum if the frame that it repeats was one.
 - A repeat is among a profile's frames, steps and set counts.
-- Neighboring bits that change rarely and show no carry are separate flags, even if they often change together.
+- Neighboring bits that show no carry are separate flags if they change in few of the steps that aren't repeats, even if they often change together. Where little else changes, they may be taken for a value or for noise.
 - A stated field is a value, which has no rule, a counter or a checksum. A frame that breaks its rule is a miss, and is tallied like any other.
 - A stated counter must be below its modulus. Unless the frame is the first or follows a break, it must also be the last accepted frame's plus the step, modulo the modulus, even if that frame was a miss.
 - No constant or mirror is a pattern if it names a bit of a stated field, and no other pattern takes its place. The mirror is still listed.

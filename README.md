@@ -92,12 +92,20 @@ things.
   reached 1000 has 10 bits, and one that steps by 10 is a constant bit under a step of 5.
 - A value that only rose looks like a counter, and so can one that climbs slowly and falls back in a
   few big jumps. A byte of a value that's all noise looks like a checksum.
+- A signed value that only rose is read without its sign, so -5 can read as 65531.
+- A counter's top bits are flags if they only change across breaks, as in a clock that you captured
+  for a few minutes each day. It then seems to wrap early.
 - An unsigned value that drops to 0, as at start-up, can look signed, and `field.read` then gives
   negative numbers. If a signed field has constant zeros just above it, try it as unsigned too.
 - A value that only jitters around one level, or jumps between a few, may be split in two or more.
+  So may one that moves fast, is a multiple of 25 or 100, or updates more slowly than the rest of
+  its frame.
 - Repeats of a whole frame are left out, but a byte that often stays while others change can look
   like separate flags, even if it's a checksum.
 - Floats, BCD, Gray codes and text aren't recognized, and a field has at most 64 bits.
+
+Nothing in the table warns of these, so [state](#stating-the-fields-that-you-know) any field that you
+suspect. Five more [captures that mislead](#captures-that-mislead) are below.
 
 The monitor checks five kinds of pattern: constant bits, mirrors, guessed counters that have a step,
 bits that toggle, and stated rules. When a guessed counter first reaches a bit that had been
@@ -307,7 +315,9 @@ The laws about whole streams are in [proved.stet](proved.stet), with the longer 
 
 - The guesses: where a guessed field that changes begins and ends, its byte order, its kind and its
   sign, and `layout.byte_order()`. They're tested against made-up instruments whose layouts are
-  known. No real capture has been tried, and the tests don't pin the exact thresholds in links.stet.
+  known. No real capture has been tried, and the tests don't pin the exact thresholds in links.stet
+  and classify.stet. That includes the rules for "no reading" codes, xor checksums, quick waves and
+  sign flags, and that a counter with a step keeps a bit that differs in one frame.
 - That a stream has the same fields as it would without its repeats, apart from their misses. That's
   tested on random instruments, with random stated fields, and on every stream of five three-bit
   frames.
