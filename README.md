@@ -116,8 +116,8 @@ bits change. A bit of one that toggles is still checked.
 ## Captures that mislead
 
 Frames can't always settle what was sent, so a believable table can still have a wrong number in it.
-Each of these has one rule. Where the rule stops, [state the field](#stating-the-fields-that-you-know),
-which overrides them all.
+Each of these has one rule. Where a rule stops, you can always
+[state the field](#stating-the-fields-that-you-know), which overrides them all.
 
 **One blank or garbled frame.** With the repeats left out, a bit that differs in just one frame is a
 flag, unless it's stated or is in a counter that has a step. It isn't constant, so it isn't watched
@@ -135,9 +135,10 @@ has to show in the carries just below, too.
 
 - The code isn't recognized, so `field.read` gives a number for it, which may look real. Test a
   frame for the code before you read it. Bits that only the code changes may be flags, or sign bits.
-- The rule stops at about one code in 100 frames, and at top bits that seldom carried. It also stops
-  at the end of a byte whose top bits always flip together, as in a value that only crosses 256.
+- The rule stops at about one code in 100 frames, repeats aside, and at top bits that seldom carried.
   Leave out the frames with the code, and call `mark_break` in their place.
+- A flag just above a noisy value can pass the same test, if it often flips with the value's top bit.
+  State it as a one-bit value.
 
 **An xor checksum beside a value's high byte.** It seems to carry into that byte, just as the low
 byte does. Of two such bytes, the low one is that whose own carries are clean further down from its
@@ -156,11 +157,11 @@ flip in 10% to 80% of the steps, and depend on the bit just below in when they f
   bit. Look for an unsigned value under busy flags, and state them together as a signed value.
 - The wave's low bits may still be split off, since it moves fast.
 
-**A flag that shows a value's sign,** such as "charging" after a current. Where a measured value would
-be two or more whole bytes and one more bit on top, and that bit always inverts the one below it,
-the bit is a flag and the value is signed.
+**A flag that shows a value's sign,** such as "charging" after a current. Where a measured value
+would be two or more whole bytes and one more bit on top, and that bit always inverts the one below
+it, the bit is a flag and the value is signed.
 
-- An unsigned value that wanders across 65536 is read that way too. State it if that's what you have.
+- An unsigned value that wanders across 65536 is read that way too, unless you state it.
 - The rule stops at a value of one byte, or one that starts partway through a byte. It also stops if
   the flag failed to invert the sign in any frame, even a blank one, if a second flag follows it in
   step, or if it's beside the value's low byte. If a number has a bit or two beyond its whole bytes,

@@ -109,3 +109,12 @@ test "nor is one that comes just before a big-endian value" {
   expect kinds(layout) == ["0: flag", "1-7: constant 0x0", "16-23 8-15: measured, signed"]
   expect layout.byte_order() == :big_endian
 }
+
+test "a code doesn't cut the top bit off a value that only just crosses 256" {
+  code = each(0xffff, 0x8000)
+  noise = draws()
+  values = List.filled_by(3000, n => 230 + min(n % 1000, 1000 - n % 1000) / 10 + Int(noise[n] % 2))
+  frames: Run = List.filled_by(3000, n => le(if n % 100 == 37 { code } else { values[n] }))
+  field = layout_of(frames).fields[0]
+  expect field.read(le(240)) == 240 and field.read(le(270)) == 270
+}

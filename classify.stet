@@ -181,8 +181,8 @@ fn can_extend(joints: [Joint], bond: Bond, ends_byte: Bool, is_packed: Bool) -> 
 fn is_spoiled_carry(joints: [Joint], link: Link, ends_byte: Bool) -> Bool {
   if not joints.any(joint => joint.bond is :carry | :faint) { return false }
 
-  // Above twins that end with their byte, it's more likely a flag that goes by the sign.
-  if ends_byte and joints.last()?.bond == :twin { return false }
+  // Above the sign bits of two or more bytes, it's more likely a flag that goes by the sign.
+  if ends_byte and joints.size >= 15 and joints.last()?.bond == :twin { return false }
 
   // This goes by the value's own moves, and not by the steps. Otherwise neighbors that are seldom
   // updated, but at the same times, would pass.
