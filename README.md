@@ -104,8 +104,8 @@ things.
   like separate flags, even if it's a checksum.
 - Floats, BCD, Gray codes and text aren't recognized, and a field has at most 64 bits.
 
-Nothing in the table warns of these, so [state](#stating-the-fields-that-you-know) any field that you
-suspect. Five more [captures that mislead](#captures-that-mislead) are below.
+Nothing in the table warns of these, so [state](#stating-the-fields-that-you-know) any field that
+you suspect. Five more [captures that mislead](#captures-that-mislead) are below.
 
 The monitor checks five kinds of pattern: constant bits, mirrors, guessed counters that have a step,
 bits that toggle, and stated rules. When a guessed counter first reaches a bit that had been
@@ -135,10 +135,10 @@ has to show in the carries just below, too.
 
 - The code isn't recognized, so `field.read` gives a number for it, which may look real. Test a
   frame for the code before you read it. Bits that only the code changes may be flags, or sign bits.
-- The rule stops at about one code in 100 frames, repeats aside, and at top bits that seldom carried.
-  Leave out the frames with the code, and call `mark_break` in their place.
-- A flag just above a noisy value can pass the same test, if it often flips with the value's top bit.
-  State it as a one-bit value.
+- The rule stops at about one code in 100 frames, repeats aside, and at top bits that seldom
+  carried. Leave out the frames with the code, and call `mark_break` in their place.
+- A flag just above a noisy value can pass the same test, if it often flips with the value's top
+  bit. State it as a one-bit value.
 
 **An xor checksum beside a value's high byte.** It seems to carry into that byte, just as the low
 byte does. Of two such bytes, the low one is that whose own carries are clean further down from its
@@ -150,8 +150,9 @@ top bit, where a carry is clean if the upper bit never flipped without the lower
   tends to go to little-endian. If the byte at one end of a frame is part of a number, or looks like
   one, state it as an `:xor`, and see whether it misses.
 
-**A quick signed wave.** Two or more bits that copy each other are the sign of the bits below if they
-flip in 10% to 80% of the steps, and depend on the bit just below in when they flip or which way.
+**A quick signed wave.** Two or more bits that copy each other are the sign of the bits below if
+they flip in 10% to 80% of the steps, and depend on the bit just below in when they flip or which
+way.
 
 - The rule stops at about four frames to a cycle, and at a wave so large that it has only one sign
   bit. Look for an unsigned value under busy flags, and state them together as a signed value.
