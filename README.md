@@ -174,7 +174,8 @@ A *repeat* is an accepted frame that equals the last accepted one in every byte,
 between them. Fields are proposed as if the repeats had been left out, so their bits, byte orders
 and kinds don't depend on how fast you poll, or on an idle spell.
 
-Repeats still count as frames, and a pattern has to have held in them too. So after even one repeat:
+A repeat is still among a profile's frames, steps and set counts, and a pattern has to have held in
+it too. So after even one repeat:
 
 - A guessed counter is still `counter, step 1`, say, but its pattern is `step by 1 or 0`.
 - No bit is said to toggle.
@@ -248,8 +249,9 @@ Neither row ends with `missed`, so both hunches held in every frame, and a monit
   and prints as in `stated field 1 overlaps stated field 0`.
 
 A frame that breaks a rule is a *miss*, and is tallied like any other. A rule with no misses is a
-pattern, however few the frames were, and one with misses isn't checked at all. Constants and
-mirrors that name a stated bit aren't patterns, though the mirrors are still listed.
+pattern, however few the frames were, and one with misses isn't checked at all. So one corrupt frame
+turns off the watching of a stated checksum. Constants and mirrors that name a stated bit aren't
+patterns, though the mirrors are still listed.
 
 ## What's proved
 
