@@ -1,9 +1,8 @@
 import random
 import ./field { Field, Kind }
-import ./signals {
-  Signal, big, dice, fixed, layout_of, little, pack, signal, switch, wave, within_byte,
-}
-import ./stating { stated_layout, value }
+import ./tests/helpers/fields { big, little, value, within_byte }
+import ./tests/helpers/layouts { layout_of, stated_layout }
+import ./tests/helpers/signals { Signal, dice, fixed, pack, signal, switch, wave }
 
 test "packed big-endian values are found" {
   seed = each(0..5)

@@ -1,7 +1,8 @@
 // Captures that are easy to misread, with the numbers that were really sent.
-import ./signals { draws, layout_of }
-import ./stating { kinds, stated_layout, value }
-import ./streams { Run }
+import ./tests/helpers/fields { value }
+import ./tests/helpers/layouts { kinds, layout_of, stated_layout }
+import ./tests/helpers/signals { draws }
+import ./tests/helpers/streams { Run }
 
 fn le(number: Int) -> List<u8> { [u8.wrap(number), u8.wrap(number >> 8)] }
 

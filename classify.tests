@@ -1,9 +1,6 @@
-import ./signals {
-  Signal, dice, fields_beside_clock, fixed, layout_of, little, pack, signal, switch, tremor, wave,
-  with_repeats, within_byte,
-}
-
-fn fields_of(signals: [Signal]) -> List<Field> { layout_of(pack(:little_endian, signals)).fields }
+import ./tests/helpers/fields { little, within_byte }
+import ./tests/helpers/layouts { fields_beside_clock, fields_of, layout_of }
+import ./tests/helpers/signals { dice, fixed, pack, signal, switch, tremor, wave, with_repeats }
 
 test "packed measured values are told apart, with their noisy bits" {
   seed = each(0..5)

@@ -3,11 +3,12 @@ import random
 import ./bits { ByteOrder }
 import ./field { Field, Kind }
 import ./layout { Layout }
-import ./signals {
-  Signal, dice, fields_beside_clock, layout_of, little, pack, signal, switch, tremor, vibration,
-  wave, with_repeats, within_byte,
+import ./tests/helpers/fields { little, within_byte }
+import ./tests/helpers/layouts { fields_beside_clock, layout_of, profile_runs }
+import ./tests/helpers/signals {
+  Signal, dice, pack, signal, switch, tremor, vibration, wave, with_repeats,
 }
-import ./streams { profile_runs, with_random_repeats, without_repeats }
+import ./tests/helpers/streams { with_random_repeats, without_repeats }
 
 // A signal, and the kind that its changing bits should be given.
 data Part { signal: Signal, kind: Kind }

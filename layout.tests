@@ -1,5 +1,7 @@
-import ./signals { fixed, layout_of, pack, signal, switch, wave, within_byte }
-import ./streams { history, profile_runs, runs_of, wide_runs }
+import ./tests/helpers/fields { within_byte }
+import ./tests/helpers/layouts { layout_of, profile_runs }
+import ./tests/helpers/signals { fixed, pack, signal, switch, wave }
+import ./tests/helpers/streams { history, runs_of, wide_runs }
 
 expect Layout.propose(Profile.new(1)) fails NoFrames {}
 

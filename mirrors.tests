@@ -1,4 +1,5 @@
-import ./streams { Run, history, profile_runs, runs_of, wide_runs, wide_size }
+import ./tests/helpers/layouts { profile_runs }
+import ./tests/helpers/streams { Run, history, runs_of, wide_runs, wide_size }
 
 test "copies and inverses are found in any byte, and constants aren't listed" {
   profile = profile_runs(2, [[[0x01, 0x10], [0x00, 0x80], [0x03, 0x10]]])

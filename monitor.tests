@@ -2,9 +2,12 @@ import ./bits { ByteOrder }
 import ./field { Field }
 import ./mirrors { Mirror }
 import ./pattern { ConstantBit, SteadyCounter, TogglingBit }
-import ./signals { dice, fixed, layout_of, pack, signal, switch, within_byte }
-import ./streams {
-  Run, bit_of, history, profile_runs, runs_of, toggling_bits, wide_runs, wide_size, without_repeats,
+import ./tests/helpers/fields { within_byte }
+import ./tests/helpers/layouts { expect_quiet_replay, layout_of, profile_runs }
+import ./tests/helpers/signals { dice, fixed, pack, signal, switch }
+import ./tests/helpers/streams {
+  bit_of, history, runs_of, short_stream, short_stream_count, toggling_bits, wide_runs, wide_size,
+  without_repeats,
 }
 
 // Byte 0 counts. In byte 1, bit 8 is a flag, bit 15 is its inverse, and the others are 0, except
@@ -115,26 +118,20 @@ test "a 64-bit counter is followed through zero" {
   expect monitor.check(frames[0]) is [:counter(SteadyCounter { step: -1, .. }), ..]
 }
 
-fn expect_quiet_replay(size: Int, runs: [Run]) {
-  if runs.all(run => run.is_empty()) { return }
-  var monitor = Monitor.new(Layout.propose(profile_runs(size, runs)))
-  for run in runs {
-    for frame in run { expect monitor.check(frame) == [] }
-    monitor.mark_break()
-  }
-}
-
 test "no frame that was profiled is reported" (arrays: List<List<[u8; 3]>>) {
-  expect_quiet_replay(3, runs_of(arrays))
+  runs = runs_of(arrays)
+  if runs.all(run => run.is_empty()) { return }
+  expect_quiet_replay(Layout.propose(profile_runs(3, runs)), runs)
 }
 
 // Short streams are where a counter is likeliest to fit by accident.
 test "no frame is reported in any stream of five three-bit frames, with or without a break" {
   set_time_limit(120s)
-  for digits in 0..8.pow(5) {
-    frames = List.filled_by(5, at => List.filled(1, u8(digits / 8.pow(at) % 8)))
-    expect_quiet_replay(1, [frames])
-    expect_quiet_replay(1, [copy frames[..2], copy frames[2..]])
+  for number in 0..short_stream_count {
+    frames = short_stream(number)
+    parted = [copy frames[..2], copy frames[2..]]
+    expect_quiet_replay(layout_of(frames), [frames])
+    expect_quiet_replay(Layout.propose(profile_runs(1, parted)), parted)
   }
 }
 

@@ -2,10 +2,11 @@
 import random
 import ./bits { ByteOrder }
 import ./layout { Layout }
-import ./signals { fixed, layout_of, pack, signal, wave }
-import ./stating { kinds, stated_layout, value }
-import ./streams {
-  Run, history, profile_runs, runs_of, wide_runs, with_random_repeats, without_repeats,
+import ./tests/helpers/fields { value }
+import ./tests/helpers/layouts { kinds, layout_of, profile_runs, stated_layout }
+import ./tests/helpers/signals { fixed, pack, signal, wave }
+import ./tests/helpers/streams {
+  Run, history, runs_of, wide_runs, with_random_repeats, without_repeats,
 }
 
 fn expect_no_outlier_in_a_number(runs: [Run]) {

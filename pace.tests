@@ -2,13 +2,10 @@ import random
 import ./bits { ByteOrder }
 import ./field { Field, Kind }
 import ./links { link_above }
-import ./signals {
-  Signal, dice, fields_beside_clock, fixed, layout_of, little, pack, signal, wave, within_byte,
-}
-import ./streams { profile_runs }
 import ./layout { Layout }
-
-fn fields_of(signals: [Signal]) -> List<Field> { layout_of(pack(:little_endian, signals)).fields }
+import ./tests/helpers/fields { little, within_byte }
+import ./tests/helpers/layouts { fields_beside_clock, fields_of, layout_of, profile_runs }
+import ./tests/helpers/signals { dice, fixed, pack, signal, wave }
 
 test "every odd step of a byte is found" {
   for step in -127..128 by 2 {

@@ -1,4 +1,5 @@
-import ./streams { history, moves, profile_runs, runs_of }
+import ./tests/helpers/layouts { profile_runs }
+import ./tests/helpers/streams { history, moves, runs_of }
 
 test "bits are numbered from the first byte's least significant" {
   profile = profile_runs(2, [[[0x01, 0x80], [0x01, 0x00], [0x03, 0x80]]])

@@ -1,9 +1,10 @@
 // Frames that equal the one before, as when an instrument is polled faster than it updates.
 import ./layout { Layout }
 import ./profile { Profile }
-import ./signals { draws, layout_of, printed, reports }
-import ./stating { bytes, checksum, counter, kinds, stated_layout }
-import ./streams { Run, profile_runs, without_repeats }
+import ./tests/helpers/fields { checksum, counter }
+import ./tests/helpers/layouts { kinds, layout_of, printed, profile_runs, reports, stated_layout }
+import ./tests/helpers/signals { draws }
+import ./tests/helpers/streams { Run, bytes, short_stream, short_stream_count, without_repeats }
 
 test "a break parts two equal frames, and a refused frame doesn't" {
   var profile = Profile.new(1)
@@ -130,8 +131,8 @@ test "each repeat of a wrong checksum is another miss" {
 test "repeats change no field in any stream of five three-bit frames, with or without a break" {
   set_time_limit(120s)
   cut = each(0, 2)
-  for digits in 0..8.pow(5) {
-    frames = bytes(5, at => digits / 8.pow(at) % 8)
+  for number in 0..short_stream_count {
+    frames = short_stream(number)
     runs = [copy frames[..cut], copy frames[cut..]]
     shorter = without_repeats(runs)
     if shorter == runs { continue }

@@ -2,8 +2,10 @@
 import ./bits { ByteOrder }
 import ./layout { Layout }
 import ./profile { Profile }
-import ./signals { pack, signal }
-import ./stating { bytes, checksum, counter, kinds, stated_layout, stated_profile, value }
+import ./tests/helpers/fields { checksum, counter, value }
+import ./tests/helpers/layouts { kinds, stated_layout, stated_profile }
+import ./tests/helpers/signals { pack, signal }
+import ./tests/helpers/streams { bytes }
 
 fn misses(profile: Profile) -> List<Size?> { profile.stated_fields().map(field => field.misses()) }
 

@@ -1,8 +1,9 @@
 // Which lists of stated fields are accepted, and how they're laid out.
 import ./layout { Layout }
 import ./profile { Profile }
-import ./signals { layout_of, printed, reports }
-import ./stating { bytes, checksum, counter, kinds, stated_layout, value }
+import ./tests/helpers/fields { checksum, counter, value }
+import ./tests/helpers/layouts { kinds, layout_of, printed, reports, stated_layout }
+import ./tests/helpers/streams { bytes }
 
 fn refusal(list: [StatedField]) -> Text {
   _ = Profile.with_fields(4, list) catch error { return "{error}" }

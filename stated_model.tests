@@ -1,5 +1,5 @@
-// Compares random stated fields and streams with a plain model, which is written from the ticket's
-// words and calls none of the package's code.
+// Compares random stated fields and streams with a plain model, which is written from the rules in
+// README.md and calls none of the package's code.
 import random
 import ./bits { ByteOrder }
 import ./field { Field, Method, Sign, Stated }
@@ -7,9 +7,10 @@ import ./layout { Layout }
 import ./monitor { Monitor }
 import ./pattern { Pattern }
 import ./stated { BadField, StatedField }
-import ./stating { checksum, counter, stated_profile, value }
-import ./streams {
-  Run, bit_of, history, profile_runs, toggling_bits, with_random_repeats, without_repeats,
+import ./tests/helpers/fields { checksum, counter, value }
+import ./tests/helpers/layouts { expect_quiet_replay, profile_runs, stated_profile }
+import ./tests/helpers/streams {
+  Run, bit_of, history, toggling_bits, with_random_repeats, without_repeats,
 }
 
 // A field's bits, least significant first. They may run off the frame.
@@ -220,14 +221,6 @@ test "repeats change no field but in its misses, and a monitor reports none of t
   expect shapes(layout) == shapes(Layout.propose(stated_profile(size, list, without_repeats(runs))))
   for at, field in profile.stated_fields() { expect field.misses() == misses_of(list[at], runs) }
   expect_quiet_replay(layout, runs)
-}
-
-fn expect_quiet_replay(layout: Layout, runs: [Run]) {
-  var monitor = Monitor.new(layout)
-  for run in runs {
-    for frame in run { expect monitor.check(frame) == [] }
-    monitor.mark_break()
-  }
 }
 
 // A pattern's kind, and the bits that it names.

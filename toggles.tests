@@ -2,8 +2,10 @@
 import ./bits { ByteOrder }
 import ./layout { Layout }
 import ./monitor { Monitor }
-import ./signals { fixed, layout_of, pack, printed, reports, signal, within_byte }
-import ./streams { Run, profile_runs, runs_of, toggling_bits }
+import ./tests/helpers/fields { within_byte }
+import ./tests/helpers/layouts { layout_of, printed, profile_runs, reports }
+import ./tests/helpers/signals { fixed, pack, signal }
+import ./tests/helpers/streams { Run, runs_of, short_stream, short_stream_count, toggling_bits }
 
 fn heartbeat_layout() -> Layout { layout_of(List.filled_by(1000, n => [0xa5, u8(n % 2)])) }
 
@@ -108,8 +110,8 @@ test "any bit that had always flipped is reported when it sticks" (arrays: List<
 // Short streams put such a bit in fields of every kind, and at the top of counters.
 test "a bit that sticks is reported in any stream of five three-bit frames" {
   set_time_limit(120s)
-  for digits in 0..8.pow(5) {
-    frames = List.filled_by(5, at => List.filled(1, u8(digits / 8.pow(at) % 8)))
+  for number in 0..short_stream_count {
+    frames = short_stream(number)
     expect_stuck_bits_reported(1, [frames])
     expect_stuck_bits_reported(1, [copy frames[..2], copy frames[2..]])
   }

@@ -1,12 +1,7 @@
 // Made-up instruments, whose true layouts are known.
 import math { tau }
 import random
-import ./bits { ByteOrder }
-import ./field { Field, Kind }
-import ./layout { Layout }
-import ./monitor { Monitor }
-import ./pattern { Pattern }
-import ./streams { profile_runs }
+import /bits { ByteOrder }
 
 const frame_count = 2000
 
@@ -61,7 +56,7 @@ pub fn dice(width: Int, seed: Int) -> Signal {
   signal(width, _ => rng.below(1 << width))
 }
 
-// The tickets' r(0), r(1) and so on.
+// The same 3,000 random bytes every time, by a recipe that's easy to follow in any language.
 pub fn draws() -> List<u8> {
   var x = 1
   List.filled_by(3000, _ => {
@@ -97,35 +92,4 @@ pub fn pack(order: ByteOrder, signals: [Signal]) -> List<List<u8>> {
 // its frames repeat the one before.
 pub fn with_repeats(frames: [List<u8>], percent: Int) -> List<List<u8>> {
   List.filled_by(frames.size, at => frames[at * (100 - percent) / 100])
-}
-
-pub fn layout_of(frames: [List<u8>]) -> Layout {
-  Layout.propose(profile_runs(frames[0].size, [copy frames]))
-}
-
-// The fields that the frames get when they're followed by a zero and a clock. No frame is then a
-// repeat, so the guesses see every pause.
-pub fn fields_beside_clock(frames: [List<u8>]) -> List<Field> {
-  clocked = List.filled_by(frames.size, at => frames[at] + [0, u8.wrap(at)])
-  layout_of(clocked).fields.filter(field => field.low_bit < 8 * frames[0].size)
-}
-
-pub fn printed(patterns: [Pattern]) -> List<Text> { patterns.map(pattern => "{pattern}") }
-
-// What a new monitor reports for each of the frames.
-pub fn reports(layout: Layout, frames: [List<u8>]) -> List<List<Text>> {
-  var monitor = Monitor.new(layout)
-  frames.map(frame => printed(monitor.check(frame)))
-}
-
-pub fn within_byte(low_bit: Int, width: Int, kind: Kind) -> Field {
-  Field { low_bit, width, byte_order: none, kind }
-}
-
-pub fn little(low_bit: Int, width: Int, kind: Kind) -> Field {
-  Field { low_bit, width, byte_order: :little_endian, kind }
-}
-
-pub fn big(low_bit: Int, width: Int, kind: Kind) -> Field {
-  Field { low_bit, width, byte_order: :big_endian, kind }
 }

@@ -1,19 +1,19 @@
 // Streams for the tests, and a plain model of them that keeps every frame.
 import random
-import ./profile { Profile }
 
 // The frames between one break and the next.
 pub type Run = List<List<u8>>
 
-pub fn profile_runs(size: Int, runs: [Run]) -> Profile {
-  var profile = Profile.new(size)
-  for run in runs {
-    for frame in run { profile.add(frame) }
-    profile.mark_break()
-  }
-
-  profile
+// Frames of one byte.
+pub fn bytes(count: Int, value_at: fn(Int) -> Int) -> List<List<u8>> {
+  List.filled_by(count, n => [u8(value_at(n))])
 }
+
+// How many streams of five three-bit frames there are. That's few enough to try them all.
+pub const short_stream_count = 8.pow(5)
+
+// One of those streams, by its number.
+pub fn short_stream(number: Int) -> Run { bytes(5, at => number / 8.pow(at) % 8) }
 
 // Turns generated arrays into runs of three-byte frames.
 pub fn runs_of(arrays: [List<[u8; 3]>]) -> List<Run> {
