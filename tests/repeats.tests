@@ -1,10 +1,10 @@
 // Frames that equal the one before, as when an instrument is polled faster than it updates.
-import ./layout { Layout }
-import ./profile { Profile }
-import ./tests/helpers/fields { checksum, counter }
-import ./tests/helpers/layouts { kinds, layout_of, printed, profile_runs, reports, stated_layout }
-import ./tests/helpers/signals { draws }
-import ./tests/helpers/streams { Run, bytes, short_stream, short_stream_count, without_repeats }
+import /layout { Layout }
+import /profile { Profile }
+import ./helpers/fields { checksum, counter }
+import ./helpers/layouts { kinds, layout_of, printed, profile_runs, reports, stated_layout }
+import ./helpers/signals { draws }
+import ./helpers/streams { Run, bytes, short_stream, short_stream_count, without_repeats }
 
 test "a break parts two equal frames, and a refused frame doesn't" {
   var profile = Profile.new(1)

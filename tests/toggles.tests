@@ -1,11 +1,11 @@
 // Bits that flip in every step, as a heartbeat does.
-import ./bits { ByteOrder }
-import ./layout { Layout }
-import ./monitor { Monitor }
-import ./tests/helpers/fields { within_byte }
-import ./tests/helpers/layouts { layout_of, printed, profile_runs, reports }
-import ./tests/helpers/signals { fixed, pack, signal }
-import ./tests/helpers/streams { Run, runs_of, short_stream, short_stream_count, toggling_bits }
+import /bits { ByteOrder }
+import /layout { Layout }
+import /monitor { Monitor }
+import ./helpers/fields { within_byte }
+import ./helpers/layouts { layout_of, printed, profile_runs, reports }
+import ./helpers/signals { fixed, pack, signal }
+import ./helpers/streams { Run, runs_of, short_stream, short_stream_count, toggling_bits }
 
 fn heartbeat_layout() -> Layout { layout_of(List.filled_by(1000, n => [0xa5, u8(n % 2)])) }
 

@@ -1,8 +1,8 @@
 // What a monitor makes of stated counters and checksums.
-import ./monitor { Monitor }
-import ./tests/helpers/fields { checksum, counter }
-import ./tests/helpers/layouts { printed, reports, stated_layout }
-import ./tests/helpers/streams { bytes }
+import /monitor { Monitor }
+import ./helpers/fields { checksum, counter }
+import ./helpers/layouts { printed, reports, stated_layout }
+import ./helpers/streams { bytes }
 
 fn counted_frame(n: Int) -> List<u8> { [0x7e, u8.wrap(n), u8.wrap(n / 256)] }
 

@@ -1,14 +1,14 @@
 // Proposes layouts for many random instruments, and compares each with the true one.
 import random
-import ./bits { ByteOrder }
-import ./field { Field, Kind }
-import ./layout { Layout }
-import ./tests/helpers/fields { little, within_byte }
-import ./tests/helpers/layouts { fields_beside_clock, layout_of, profile_runs }
-import ./tests/helpers/signals {
+import /bits { ByteOrder }
+import /field { Field, Kind }
+import /layout { Layout }
+import ./helpers/fields { little, within_byte }
+import ./helpers/layouts { fields_beside_clock, layout_of, profile_runs }
+import ./helpers/signals {
   Signal, dice, pack, signal, switch, tremor, vibration, wave, with_repeats,
 }
-import ./tests/helpers/streams { with_random_repeats, without_repeats }
+import ./helpers/streams { with_random_repeats, without_repeats }
 
 // A signal, and the kind that its changing bits should be given.
 data Part { signal: Signal, kind: Kind }
