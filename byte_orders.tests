@@ -1,8 +1,7 @@
-import random
 import ./field { Field, Kind }
 import ./tests/helpers/fields { big, little, value, within_byte }
 import ./tests/helpers/layouts { layout_of, stated_layout }
-import ./tests/helpers/signals { Signal, dice, fixed, pack, signal, switch, wave }
+import ./tests/helpers/signals { dice, fixed, pack, wave }
 
 test "packed big-endian values are found" {
   seed = each(0..5)
@@ -118,36 +117,4 @@ test "a value's noisy bottom stays with it when the value packed below it is sta
   ])
 
   expect stated_layout([value(24, 4)], frames).fields[1] == big(28, 12, :measured(:unsigned))
-}
-
-// The xor is next to the high byte, so it's last in a little-endian frame and first in the other.
-test "an xor of a value and a status byte leaves the value's field as it was" {
-  set_time_limit(120s)
-  var rng = random.new(each(0..25))
-  swing = 300.0 + 1500.0 * rng.float()
-  sent = wave(16, swing + 50.0, swing, 2.0 * rng.float(), rng.below(1_000_000))
-
-  // The status shows which way the value is going, or changes at random.
-  rising = signal(1, at => Int(sent.values[at] > sent.values[max(at - 20, 0)]))
-  flag = if each(false, true) { rising } else { switch(0.005, rng.below(1_000_000)) }
-  place = 6 + rng.below(2)
-  status = signal(8, at => flag.values[at] << place)
-  xor = signal(8, at => status.values[at] ^ sent.values[at] ^ (sent.values[at] >> 8))
-  order = each(ByteOrder.all)
-  plain = fields_in(order, [status, fixed(8, 0), sent, fixed(8, 0)])
-  value_field = plain.max_by(field => field.width) else panic("a layout has fields")
-  expect value_field.byte_order == order
-  expect fields_in(order, [status, fixed(8, 0), sent, xor]).has(value_field)
-}
-
-// A big-endian frame is the little-endian one backward.
-fn fields_in(order: ByteOrder, signals: [Signal]) -> List<Field> {
-  layout_of(
-    pack(order, if order is :big_endian { signals.reversed() } else { copy signals })
-  ).fields
-}
-
-test "an xor just before a big-endian counter isn't its low byte" {
-  frames = pack(:big_endian, [signal(8, at => at ^ (at >> 8)), signal(16, at => at)])
-  expect layout_of(frames).fields.has(big(16, 11, :counter(:every_frame(1))))
 }

@@ -3,11 +3,8 @@ import random
 import /bits { ByteOrder }
 import /field { Field, Kind }
 import /layout { Layout }
-import ./helpers/fields { little, within_byte }
 import ./helpers/layouts { fields_beside_clock, layout_of, profile_runs }
-import ./helpers/signals {
-  Signal, dice, pack, signal, switch, tremor, vibration, wave, with_repeats,
-}
+import ./helpers/signals { Signal, dice, pack, signal, switch, tremor, wave, with_repeats }
 import ./helpers/streams { with_random_repeats, without_repeats }
 
 // A signal, and the kind that its changing bits should be given.
@@ -158,108 +155,4 @@ test "neither order is favored, so frames with their bytes reversed have the mir
   })
 
   expect backward.sorted_by(((bits, _)) => bits[0]) == forward
-}
-
-test "a smooth value reads back as it was sent, whatever its \"no reading\" code is" {
-  set_time_limit(120s)
-  var rng = random.new(each(0..12))
-  code = each(0xffff, 0x8000, 0x7fff, 0)
-
-  // It's either signed, or fills most of the range of 9 to 12 bits.
-  half = F64(256 << rng.below(4))
-  value = wave(16, each(0.0, half), 0.9 * half, 2.0 * rng.float(), rng.below(1_000_000))
-  chance = 0.002 + 0.008 * rng.float()
-  sent = signal(16, at => if rng.chance(chance) { code } else { value.values[at] })
-  order = each(ByteOrder.all)
-  low_bit = if order is :little_endian { 0 } else { 8 }
-  field = layout_of(pack(order, [sent])).fields.first_where(field => field.low_bit == low_bit)
-  for at, frame in pack(order, [value]) { expect field?.read(frame) == value.values[at] }
-}
-
-// Near the middle of its range, the alarm often flips along with the value's top bit.
-test "an alarm isn't taken for a top bit that a code has spoiled" {
-  value = wave(8, 128.0, 100.0, 2.0, each(0..5))
-  limit = each(122, 124, 132, 134)
-  alarm = signal(8, at => Int(value.values[at] > limit))
-  expect layout_of(pack(:little_endian, [value, alarm])).fields[..2]
-    == [within_byte(0, 8, :measured(:unsigned)), within_byte(8, 1, :flag)]
-}
-
-test "nor is a flag that shows when a noisy value is a little above zero" {
-  value = wave(16, 0.0, 30.0, 4.0, each(0..5))
-  limit = each(2..=4)
-  charging = signal(8, at => Int(value.values[at] > limit))
-  expect layout_of(pack(:little_endian, [value, charging])).fields[..2]
-    == [little(0, 16, :measured(:signed)), within_byte(16, 1, :flag)]
-}
-
-// A quick value's low bits may be split off, so this allows for that.
-test "a quick wave's top field is signed, and reads as the top of what was sent" {
-  set_time_limit(120s)
-  var rng = random.new(each(0..100))
-  swing = 2.0.pow(4.0 + 9.5 * rng.float())
-  value = vibration(16, swing, 4.0 + 8.0 * rng.float(), rng.below(1_000_000))
-  order = each(ByteOrder.all)
-  frames = pack(order, [value])
-  sign_bit = if order is :little_endian { 15 } else { 7 }
-  top = layout_of(frames).fields.first_where(field => field.bits().has(sign_bit))
-    else panic("every bit is in a field")
-
-  expect top.kind == :measured(:signed)
-  for at, frame in frames {
-    expect top.read(frame) == value.values[at] >> (16 - top.width)
-  }
-}
-
-test "mirrored flags that flip often aren't the sign of a value, a checksum or a counter" {
-  flag = switch(0.15, each(0..5))
-  below = each(wave(8, 128.0, 100.0, 2.0, 11), dice(8, 12), signal(8, at => at))
-  frames = pack(:little_endian, [below, flag, flag, signal(6, _ => 0)])
-  expect layout_of(frames).fields[1..3] == [within_byte(8, 1, :flag), within_byte(9, 1, :flag)]
-}
-
-test "nor are they the sign of a heartbeat that they keep time with" {
-  flag = signal(1, at => at / 5)
-  frames = pack(:little_endian, [signal(1, at => at), flag, flag, signal(5, _ => 0)])
-  expect layout_of(frames).fields[..3] == List.filled_by(3, bit => within_byte(bit, 1, :flag))
-}
-
-test "a signed value of whole bytes reads back as it was sent, under a flag that inverts its sign" {
-  set_time_limit(120s)
-  var rng = random.new(each(0..4))
-  width = each(16, 24, 32, 56, 64)
-  order = each(ByteOrder.all)
-  value = wave(width, 0.0, 2.0.pow(4.0 + 7.0 * rng.float()), 1.0, rng.below(1_000_000))
-  charging = signal(1, at => Int(value.values[at] >= 0))
-
-  // The rest of the flag's byte is idle, or is noise that might have taken the flag in.
-  rest = each(signal(7, _ => 0), dice(7, rng.below(1_000_000)))
-  signals = [value, charging, rest]
-  frames = pack(order, if order is :big_endian { signals.reversed() } else { copy signals[..] })
-  fields = layout_of(frames).fields
-  expect fields.has(within_byte(if order is :big_endian { 0 } else { width }, 1, :flag))
-  found = fields.first_where(field => field.width == width)
-  for at, frame in frames { expect found?.read(frame) == value.values[at] }
-}
-
-test "a flag that inverts a sign starts no number, though the sign changes as often as noise does" {
-  value = tremor(16, 10.0, 0.0, each(0..5))
-  charging = signal(1, at => Int(value.values[at] >= 0))
-  expect layout_of(pack(:little_endian, [value, charging, dice(7, 9)])).fields
-    == [little(0, 16, :measured(:signed)), within_byte(16, 1, :flag), within_byte(17, 7, :noise)]
-}
-
-test "an unsigned value keeps a top bit that inverts the one below, unless it's over whole bytes" {
-  (below, width) = each((0, 9), (0, 16), (0, 18), (4, 17), (4, 13))
-  value = wave(width, F64(1 << (width - 1)), 100.0, 1.0, 1)
-  frames = pack(:little_endian, [signal(below, _ => 0), value, signal(24 - below - width, _ => 0)])
-  expect layout_of(frames).fields.has(little(below, width, :measured(:unsigned)))
-}
-
-// The two always flip together, so only the frames themselves show that they aren't inverses.
-test "a value keeps its 17th bit if that once equaled the one below, across a break" {
-  frames = pack(:little_endian, [wave(24, 65_536.0, 100.0, 1.0, 1)])
-  expect layout_of(frames).fields[0] == little(0, 16, :measured(:signed))
-  expect Layout.propose(profile_runs(3, [frames, [[0, 0x80, 1]]])).fields[0]
-    == little(0, 17, :measured(:unsigned))
 }

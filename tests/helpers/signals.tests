@@ -67,6 +67,21 @@ pub fn draws() -> List<u8> {
 
 expect draws()[..4] == [198, 126, 129, 107]
 
+// A number's two bytes, little-endian and in two's complement.
+pub fn le(number: Int) -> List<u8> { [u8.wrap(number), u8.wrap(number >> 8)] }
+
+// It climbs by 1 from `low` for half the period and comes back, with a little noise.
+pub fn triangle(low: Int, period: Int) -> List<Int> {
+  noise = draws()
+  List.filled_by(3000, n => low + min(n % period, period - n % period) + Int(noise[n] % 4))
+}
+
+// It swings between about -100 and 100.
+pub fn current() -> List<Int> { triangle(-100, 400) }
+
+// It swings between about 500 and 1000.
+pub fn level() -> List<Int> { triangle(500, 1000) }
+
 // Packs signals one after another. Little-endian fills each byte from its least significant bit,
 // and big-endian from its most.
 pub fn pack(order: ByteOrder, signals: [Signal]) -> List<List<u8>> {

@@ -1,11 +1,11 @@
 // Bits that differ in just one frame, as when that frame is blank or garbled.
 import random
-import ./bits { ByteOrder }
-import ./layout { Layout }
-import ./tests/helpers/fields { value }
-import ./tests/helpers/layouts { kinds, layout_of, profile_runs, stated_layout }
-import ./tests/helpers/signals { fixed, pack, signal, wave }
-import ./tests/helpers/streams {
+import /bits { ByteOrder }
+import /layout { Layout }
+import /tests/helpers/fields { value }
+import /tests/helpers/layouts { kinds, layout_of, profile_runs, stated_layout }
+import /tests/helpers/signals { current, fixed, le, pack, signal, wave }
+import /tests/helpers/streams {
   Run, history, runs_of, wide_runs, with_random_repeats, without_repeats,
 }
 
@@ -66,4 +66,32 @@ test "a stated field keeps a bit that differs in one frame" {
   frames: Run = List.filled_by(300, n => [0xa5, u8.wrap(n)])
   expect kinds(stated_layout([value(0, 16, :little_endian)], [[0, 0]] + frames))
     == ["0-15: stated value, unsigned"]
+}
+
+test "a counter keeps a top bit that's set in just one frame" {
+  expect kinds(layout_of(List.filled_by(257, n => le(n))))[0] == "0-8: counter, step 1"
+}
+
+test "a blank first frame adds no bit to a value" {
+  blanks: Run = List.filled(each(1, 5), [0, 0, 0])
+  layout = layout_of(blanks + current().map(c => le(c) + [0x0d]))
+  expect kinds(layout) == [
+    "0-15: measured, signed",
+    "16: flag",
+    "17: constant 0x0",
+    "18: flag",
+    "19: flag",
+    "20-23: constant 0x0",
+  ]
+
+  expect layout.byte_order() == :little_endian and layout.fields[0].read([53, 0, 0x0d]) == 53
+}
+
+test "a blank first frame adds no bit to a counter" {
+  frames: Run = List.filled_by(3000, n => [0xa5, u8.wrap(n)])
+  fields = layout_of([[0, 0]] + frames).fields
+  expect fields.filter(field => field.kind is :flag).map(field => field.low_bit) == [0, 2, 5, 7]
+  counter = fields[fields.size - 1]
+  expect counter.kind is :counter(_) and counter.low_bit == 8 and counter.width == 8
+  expect counter.read([0xa5, 100]) == 100
 }
