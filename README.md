@@ -13,7 +13,9 @@ Add it to your project with `stet add PATH_TO_THIS_FOLDER local/bitprofile`.
 import local/bitprofile { Layout, Monitor, Profile }
 
 // Your frames would come from a file or a serial port.
-fn frame_at(n: Int) -> List<u8> { [0xa5, u8.wrap(n), if n % 50 < 20 { 0x01 } else { 0x80 }] }
+fn frame_at(n: Int) -> List<u8> {
+  [0xa5, u8.wrap(n), if n % 50 < 20 { 0x01 } else { 0x80 }]
+}
 
 fn main() {
   var profile = Profile.new(3)

@@ -3,11 +3,11 @@ import ./field { Field }
 import ./mirrors { Mirror }
 import ./pattern { ConstantBit, SteadyCounter, TogglingBit }
 import ./tests/helpers/fields { within_byte }
-import ./tests/helpers/layouts { expect_quiet_replay, layout_of, profile_runs }
+import ./tests/helpers/layouts { expect_quiet_replay, layout_of, printed, profile_runs }
 import ./tests/helpers/signals { dice, fixed, pack, signal, switch }
 import ./tests/helpers/streams {
-  bit_of, history, runs_of, short_stream, short_stream_count, toggling_bits, wide_runs, wide_size,
-  without_repeats,
+  bit_of, bytes, history, runs_of, short_stream, short_stream_count, toggling_bits, wide_runs,
+  wide_size, without_repeats,
 }
 
 // Byte 0 counts. In byte 1, bit 8 is a flag, bit 15 is its inverse, and the others are 0, except
@@ -75,6 +75,15 @@ test "forgetting a pattern isn't a break, and leaves the others in force" {
     :constant(ConstantBit { bit: 9, is_set: false }),
     steady(within_byte(0, 8, :counter(:every_frame(1))), false),
   ]
+}
+
+test "two bits whose mirrors are forgotten aren't checked against each other" {
+  var monitor = Monitor.new(layout_of(bytes(3000, n => 0x15 * (n / 3 % 2))))
+  broken = monitor.check([0x01])
+  expect printed(broken) == ["bit 2 copies bit 0", "bit 4 copies bit 0"]
+  for pattern in broken { monitor.forget(pattern) }
+  expect monitor.check([0x04]) == []
+  expect printed(monitor.check([0x02])) == ["bit 1 is 0"]
 }
 
 test "a counter that outgrows its field is reported until that's forgotten" {

@@ -3,7 +3,7 @@ import random
 import /bits { ByteOrder }
 import /layout { Layout }
 import /tests/helpers/fields { value }
-import /tests/helpers/layouts { kinds, layout_of, profile_runs, stated_layout }
+import /tests/helpers/layouts { kinds, layout_of, profile_runs, reports, stated_layout }
 import /tests/helpers/signals { current, fixed, le, pack, signal, wave }
 import /tests/helpers/streams {
   Run, history, runs_of, wide_runs, with_random_repeats, without_repeats,
@@ -94,4 +94,10 @@ test "a blank first frame adds no bit to a counter" {
   counter = fields[fields.size - 1]
   expect counter.kind is :counter(_) and counter.low_bit == 8 and counter.width == 8
   expect counter.read([0xa5, 100]) == 100
+}
+
+test "the bits that only a blank frame cleared are watched as mirrors, and not as constants" {
+  frames: Run = List.filled_by(3000, n => [0xa5, u8.wrap(n)])
+  expect reports(layout_of([[0, 0]] + frames), [[0, 7], [0xa5, 8], [0xa1, 9], [0xa7, 10]])
+    == [[], [], ["bit 2 copies bit 0"], ["bit 1 is 0"]]
 }

@@ -2,9 +2,9 @@
 import random
 import /bits { ByteOrder }
 import /layout { Layout }
-import /tests/helpers/fields { little, within_byte }
-import /tests/helpers/layouts { kinds, layout_of, profile_runs }
-import /tests/helpers/signals { current, dice, le, pack, signal, tremor, wave }
+import /tests/helpers/fields { little, value, within_byte }
+import /tests/helpers/layouts { kinds, layout_of, profile_runs, stated_layout }
+import /tests/helpers/signals { current, dice, le, pack, signal, tremor, triangle, wave }
 import /tests/helpers/streams { Run }
 
 test "a flag that shows a value's sign isn't joined to it" {
@@ -68,4 +68,12 @@ test "a value keeps its 17th bit if that once equaled the one below, across a br
   expect layout_of(frames).fields[0] == little(0, 16, :measured(:signed))
   expect Layout.propose(profile_runs(3, [frames, [[0, 0x80, 1]]])).fields[0]
     == little(0, 17, :measured(:unsigned))
+}
+
+test "an unsigned value that wanders across 65536 reads as signed, unless it's stated" {
+  frames: Run = triangle(65_436, 400).map(number => le(number) + [u8(number >> 16)])
+  guessed = layout_of(frames)
+  expect kinds(guessed)[..2] == ["0-15: measured, signed", "16: flag"]
+  expect guessed.fields[0].read([50, 0, 1]) == 50
+  expect stated_layout([value(0, 17, :little_endian)], frames).fields[0].read([50, 0, 1]) == 65_586
 }
