@@ -3,7 +3,7 @@
 // A number can only span bytes that have the same order. So the choice for one byte affects the
 // links on both its sides, and the best choice for the whole frame is found by dynamic programming.
 import ./bits { ByteOrder, bit_above }
-import ./classify { can_run_past }
+import ./joints { crosses_byte }
 import ./links { Link, link_above }
 import ./profile { Profile }
 
@@ -68,19 +68,11 @@ fn evidence_above(profile: Profile, bit: Int, order: ByteOrder) -> F64 {
   }
 
   link = link_above(profile, bit, order) else return 0.0
-  if not is_joined(profile, link, bit, order) { return 0.0 }
+  if not crosses_byte(profile, link, bit, order) { return 0.0 }
   rival = cleaner_rival(profile, link, bit, order) else return link.evidence()
 
   // The link still counts for something, so that the rest of the frame can overrule the rival.
   min(link.evidence(), rival.evidence()) / 2.0
-}
-
-// Most links can be judged alone. An outlier's, or one that a code has spoiled, depends on the
-// number below it.
-fn is_joined(profile: Profile, link: Link, bit: Int, order: ByteOrder) -> Bool {
-  has_bond = link.bond() is some(bond) and bond is not :loose
-  if has_bond and not link.has_outlier { return true }
-  (has_bond or link.may_be_carry()) and can_run_past(profile, bit, order)
 }
 
 // The link into the same byte from its other side, if that side is the likelier low byte. An xor
@@ -96,7 +88,7 @@ fn cleaner_rival(profile: Profile, link: Link, bit: Int, order: ByteOrder) -> Li
   rival = try link_above(profile, top, other)
   if rival.bond() is not some(:carry | :count) or link.bond() == :twin { return none }
   is_cleaner = clean_carries(profile, top, other) > clean_carries(profile, bit, order)
-  if is_cleaner and is_joined(profile, rival, top, other) { rival } else { none }
+  if is_cleaner and crosses_byte(profile, rival, top, other) { rival } else { none }
 }
 
 // How many of a byte's bits in a row, from its top down, flipped whenever the bit above them did.

@@ -1,16 +1,11 @@
-// Decides how far the field that starts at a bit reaches, and what kind it is.
+// Guesses the field that starts at a bit, and what kind it is.
 import ./bits { ByteOrder, bit_above }
 import ./field { Field, Kind, Stated, max_width }
-import ./links { Bond, Link, link_above }
+import ./joints { joints_from }
+import ./links { Joint, Link }
+import ./misleading/bad_frames { keeps_outliers_apart, rests_on_one_frame }
 import ./pace { is_pace_of, pace_of }
 import ./profile { Profile }
-
-// A "no reading" code may flip a bit alone once for every so many flips of the value's lowest bit.
-// That allows for a code in about one frame of 100.
-const min_flips_per_stray = 20
-
-// A link inside a field, and why its bits were joined.
-data Joint { link: Link, bond: Bond }
 
 // The field's bits follow one another in the given order, and there are at most `room` of them.
 // `below` is the field that ends just under it.
@@ -78,19 +73,6 @@ fn is_sign_flag(profile: Profile, bit: Int, width: Int, order: ByteOrder) -> Boo
   is_above_whole_bytes and 0 <= sign < profile.bits.size and profile.are_inverses(bit, sign)
 }
 
-// Whether a number that starts in a byte would run on from its top bit.
-pub fn can_run_past(profile: Profile, top: Int, order: ByteOrder) -> Bool {
-  require 0 <= top < profile.bits.size, top % 8 == 7
-
-  for low_bit in reverse top - 7..=top {
-    if profile.is_constant(low_bit) or profile.stated.has(low_bit) { break }
-    width = top - low_bit + 2
-    if joints_from(profile, low_bit, order, width, false).size + 1 == width { return true }
-  }
-
-  false
-}
-
 fn constant_from(profile: Profile, low_bit: Size, room: Int) -> Field {
   require low_bit < profile.bits.size, profile.is_constant(low_bit), room >= 1
 
@@ -107,90 +89,6 @@ fn constant_from(profile: Profile, low_bit: Size, room: Int) -> Field {
   }
 
   Field { low_bit, width, byte_order: none, kind: :constant(value) }
-}
-
-// Climbs from a bit for as long as the next one seems to belong to the same number.
-fn joints_from(
-  profile: Profile,
-  low_bit: Size,
-  order: ByteOrder,
-  room: Int,
-  is_packed: Bool,
-) -> List<Joint> {
-  require low_bit < profile.bits.size, 1 <= room <= max_width
-
-  claim result.size < room and not rests_on_one_frame(result)
-  claim every place in 1..=result.size { is_changing(profile, bit_above(low_bit, place, order)) }
-  claim every place, joint in result {
-    joint.link.is_between(
-      profile,
-      bit_above(low_bit, place, order),
-      bit_above(low_bit, place + 1, order),
-      order,
-    )
-  }
-
-  var joints = List<Joint>()
-  while joints.size + 1 < room {
-    bit = bit_above(low_bit, joints.size, order)
-    link = link_above(profile, bit, order) else break
-    bond = joining_bond(joints, link, bit % 8 == 7, is_packed) else break
-    joints.push(Joint { link, bond })
-  }
-
-  while rests_on_one_frame(joints) { _ = joints.pop() }
-  joints
-}
-
-// One blank or garbled frame flips unrelated bits together, just as a carry would. So an outlier is
-// only trusted in a counter whose step held in that frame too.
-fn rests_on_one_frame(joints: [Joint]) -> Bool {
-  require joints.size < max_width
-
-  joints.any(joint => joint.link.has_outlier)
-    and pace_of(joints.map(joint => joint.link)) is :uneven
-}
-
-// Why a number goes on through the link above its joints, or none if it ends there.
-fn joining_bond(joints: [Joint], link: Link, ends_byte: Bool, is_packed: Bool) -> Bond? {
-  if link.bond() is some(bond) and can_extend(joints, bond, ends_byte, is_packed) { return bond }
-  if is_spoiled_carry(joints, link, ends_byte) { :carry } else { none }
-}
-
-fn can_extend(joints: [Joint], bond: Bond, ends_byte: Bool, is_packed: Bool) -> Bool {
-  match bond {
-    :count | :carry => true
-
-    // A number's lowest bit has no twin, so these would be two flags that mirror each other.
-    :twin => not joints.is_empty()
-    :hint => joints.any(joint => joint.bond is :carry | :faint)
-
-    // A number's noise is never above its twins, which are at its top, or the bits that count.
-    :faint => not joints.any(joint => joint.bond is :twin)
-    :sign => not joints.any(joint => joint.bond is :twin | :count)
-
-    // A checksum looks just like noise, so noise stops at the end of its byte. But if a value ends
-    // partway through a byte, noise in the rest of that byte is likely the next value's bottom.
-    :loose => not joints.any(joint => joint.bond is :twin | :count)
-      and (not ends_byte or (is_packed and joints.size < 8))
-  }
-}
-
-// Whether a link would be a carry, but for a value's jumps to a "no reading" code and back. High in
-// a value, those can flip a bit more often than its carries do.
-fn is_spoiled_carry(joints: [Joint], link: Link, ends_byte: Bool) -> Bool {
-  if not joints.any(joint => joint.bond is :carry | :faint) { return false }
-
-  // Above the sign bits of two or more bytes, it's more likely a flag that goes by the sign.
-  if ends_byte and joints.size >= 15 and joints.last()?.bond == :twin { return false }
-
-  // This goes by the value's own moves, and not by the steps. Otherwise neighbors that are seldom
-  // updated, but at the same times, would pass.
-  if link.upper_alone() > joints[0].link.lower.flips() / min_flips_per_stray { return false }
-
-  // A code spoils the carries just below too, and an alarm that goes by the value doesn't.
-  nearest = joints.filter(joint => joint.bond is not :twin)
-  nearest.last_items(3).any(joint => joint.link.upper_alone() > 0) and link.may_be_carry()
 }
 
 // Returns none if the joined bits are better taken as separate flags.
@@ -227,14 +125,6 @@ pub spec fn is_sound_guess(field: Field, profile: Profile) -> Bool {
     and is_honest(field, profile)
     and has_right_number(field, profile)
     and keeps_outliers_apart(field, profile)
-}
-
-// Whether a number that has no step also has no bit that differs in just one frame.
-pub spec fn keeps_outliers_apart(field: Field, profile: Profile) -> Bool {
-  field.kind is not (:measured(_) | :noise | :counter(:uneven))
-    or every bit in 0..profile.bits.size {
-      if field.covers(bit) { not profile.is_outlier(bit) }
-    }
 }
 
 // Whether a constant field has only constant bits, and any other field has none.
@@ -275,8 +165,4 @@ pub spec fn ever_set(profile: Profile, low_bit: Int, count: Int) -> Int {
   if count <= 0 { return 0 }
   was_set = profile.bits.get(low_bit + count - 1) is some(counts) and counts.sets > 0
   ever_set(profile, low_bit, count - 1) + if was_set { 1 << (count - 1) } else { 0 }
-}
-
-spec fn is_changing(profile: Profile, bit: Int) -> Bool {
-  0 <= bit < profile.bits.size and not profile.is_constant(bit)
 }

@@ -4,7 +4,7 @@ import ./profile { BitCounts, PairCounts, Profile }
 
 // The least evidence that counts, as a log-likelihood ratio. Unrelated bits reach it about once in
 // 600 times.
-const min_evidence = 5.0
+pub const min_evidence = 5.0
 
 // Less will do at the top of a number that's already been found, where flips are rare.
 const min_hint = 2.0
@@ -38,6 +38,9 @@ pub type Bond =
   | sign   // The upper bit is the lowest sign bit of a wave that's too quick to show a carry.
   | hint   // It looks like a carry, but the upper bit has flipped too seldom to be sure.
   | loose  // They flip together about half the time, as in the noise at the bottom of a number.
+
+// A link inside a field, and why its bits were joined.
+pub data Joint { link: Link, bond: Bond }
 
 // Returns none at the edge of the frame, or if either bit has never flipped.
 pub fn link_above(profile: Profile, bit: Int, order: ByteOrder) -> Link? {
@@ -75,14 +78,6 @@ pub fn Link.evidence(self) -> F64 { @flip_evidence() + @direction_evidence() }
 
 pub fn Link.is_busy(self) -> Bool { share(@lower.flips(), @steps) >= busy_share }
 
-// Whether the upper bit follows the lower too often for chance, or for one bad frame, however often
-// it also flips alone.
-pub fn Link.may_be_carry(self) -> Bool {
-  @pair.together() > 2
-    and share(@pair.together(), @lower.flips()) > share(@upper_alone(), @lower_stays())
-    and @flip_evidence() >= min_evidence
-}
-
 // At the top of a number, a carry sends the two bits opposite ways, as from 01 to 10. Only a
 // change of sign, from 11 to 00, sends them the same way. A number that wraps around does both.
 pub fn Link.is_sign_change(self) -> Bool { share(@pair.same_way, @pair.together()) > 0.9 }
@@ -96,7 +91,7 @@ pub fn Link.step_digit(self) -> Bool? {
 
 pub fn Link.upper_alone(self) -> Int { @upper.flips() - @pair.together() }
 
-fn Link.lower_stays(self) -> Int { @steps - @lower.flips() }
+pub fn Link.lower_stays(self) -> Int { @steps - @lower.flips() }
 
 // A perfect fit needs no more evidence, which lets a short stream show a counter. A bit that flips
 // every time would fit by accident above one that has flipped once.
@@ -159,7 +154,7 @@ fn Link.is_loose(self) -> Bool {
 }
 
 // The evidence that the upper bit's flips depend on whether the lower bit flips.
-fn Link.flip_evidence(self) -> F64 {
+pub fn Link.flip_evidence(self) -> F64 {
   evidence_of_difference(@pair.together(), @lower.flips(), @upper_alone(), @lower_stays())
 }
 
@@ -185,7 +180,7 @@ fn log_likelihood(hits: Int, tries: Int) -> F64 {
   F64(hits) * share(hits, tries).ln() + F64(tries - hits) * share(tries - hits, tries).ln()
 }
 
-fn share(part: Int, whole: Int) -> F64 {
+pub fn share(part: Int, whole: Int) -> F64 {
   if whole == 0 { 0.0 } else { F64(part) / F64(whole) }
 }
 
