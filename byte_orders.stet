@@ -4,7 +4,8 @@
 // links on both its sides, and the best choice for the whole frame is found by dynamic programming.
 import ./bits { ByteOrder, bit_above }
 import ./joints { crosses_byte }
-import ./links { Link, link_above }
+import ./links { link_above }
+import ./misleading/xor_checksums
 import ./profile { Profile }
 
 // A stated field's order counts for less than any link that the tallies show. So it only settles
@@ -69,33 +70,5 @@ fn evidence_above(profile: Profile, bit: Int, order: ByteOrder) -> F64 {
 
   link = link_above(profile, bit, order) else return 0.0
   if not crosses_byte(profile, link, bit, order) { return 0.0 }
-  rival = cleaner_rival(profile, link, bit, order) else return link.evidence()
-
-  // The link still counts for something, so that the rest of the frame can overrule the rival.
-  min(link.evidence(), rival.evidence()) / 2.0
-}
-
-// The link into the same byte from its other side, if that side is the likelier low byte. An xor
-// of a value carries into the high byte just as the low byte does, but whatever else it covers
-// spoils the carries within it. Twins are left out, since a byte of sign bits is perfectly clean.
-fn cleaner_rival(profile: Profile, link: Link, bit: Int, order: ByteOrder) -> Link? {
-  (top, other): (Int, ByteOrder) = match order {
-    :little_endian => (bit + 16, :big_endian)
-    :big_endian => (bit - 16, :little_endian)
-  }
-
-  if not (0 <= top < profile.bits.size) or profile.stated.has(top) { return none }
-  rival = try link_above(profile, top, other)
-  if rival.bond() is not some(:carry | :count) or link.bond() == :twin { return none }
-  is_cleaner = clean_carries(profile, top, other) > clean_carries(profile, bit, order)
-  if is_cleaner and crosses_byte(profile, rival, top, other) { rival } else { none }
-}
-
-// How many of a byte's bits in a row, from its top down, flipped whenever the bit above them did.
-fn clean_carries(profile: Profile, top: Int, order: ByteOrder) -> Int {
-  require 0 <= top < profile.bits.size, top % 8 == 7
-
-  var count = 0
-  while count < 8 and link_above(profile, top - count, order)?.upper_alone() == 0 { count += 1 }
-  count
+  xor_checksums.evidence_if_suspect(profile, link, bit, order) else link.evidence()
 }
