@@ -4,6 +4,7 @@ import ./field { max_width }
 import ./links { Bond, Joint, Link, link_above }
 import ./misleading/bad_frames
 import ./misleading/no_reading_codes
+import ./misleading/quick_waves
 import ./profile { Profile }
 
 // Climbs from a bit for as long as the next one seems to belong to the same number.
@@ -31,7 +32,8 @@ pub fn joints_from(
   while joints.size + 1 < room {
     bit = bit_above(low_bit, joints.size, order)
     link = link_above(profile, bit, order) else break
-    bond = joining_bond(joints, link, bit % 8 == 7, is_packed) else break
+    seen = bond_above(profile, link, bit, order)
+    bond = joining_bond(joints, link, seen, bit % 8 == 7, is_packed) else break
     joints.push(Joint { link, bond })
   }
 
@@ -39,9 +41,23 @@ pub fn joints_from(
   joints
 }
 
-// Why a number goes on through the link above its joints, or none if it ends there.
-fn joining_bond(joints: [Joint], link: Link, ends_byte: Bool, is_packed: Bool) -> Bond? {
-  if link.bond() is some(bond) and can_extend(joints, bond, ends_byte, is_packed) { return bond }
+// The bond in the link above a bit, whatever number lies below it.
+fn bond_above(profile: Profile, link: Link, bit: Int, order: ByteOrder) -> Bond? {
+  bond = link.bond()
+  if bond is some(:twin | :count | :carry | :faint) { return bond }
+  if quick_waves.is_under_sign(profile, link, bit, order) { :sign } else { bond }
+}
+
+// Why a number goes on through the link above its joints, or none if it ends there. `seen` is that
+// link's own bond.
+fn joining_bond(
+  joints: [Joint],
+  link: Link,
+  seen: Bond?,
+  ends_byte: Bool,
+  is_packed: Bool,
+) -> Bond? {
+  if seen is some(bond) and can_extend(joints, bond, ends_byte, is_packed) { return bond }
   if no_reading_codes.is_spoiled_carry(joints, link, ends_byte) { :carry } else { none }
 }
 
@@ -69,7 +85,7 @@ pub fn crosses_byte(profile: Profile, link: Link, top: Int, order: ByteOrder) ->
   require 0 <= top < profile.bits.size, top % 8 == 7
 
   // A bond settles it, unless one bad frame could have made that bond.
-  if link.bond() is some(bond) and bond is not :loose {
+  if bond_above(profile, link, top, order) is some(bond) and bond is not :loose {
     return not link.has_outlier or can_run_past(profile, top, order)
   }
 

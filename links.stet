@@ -11,13 +11,10 @@ const min_hint = 2.0
 
 // A bit whose share of flips is between these is about as restless as a tossed coin.
 const busy_share = 0.3
-const max_noisy_share = 0.8
+pub const max_noisy_share = 0.8
 
 // Noise follows up to this share of the flips below it. It comes near that in a vibrating value.
 const max_followed_share = 0.95
-
-// The sign of a wave with 20 frames to a cycle has this share of flips. A slower one shows a carry.
-const min_quick_sign_share = 0.1
 
 // The tallies of a bit and the next more significant one. Both have flipped. The steps leave out
 // the repeats, so that no guess depends on how fast the instrument was polled.
@@ -26,7 +23,6 @@ pub data Link {
   lower: BitCounts,
   upper: BitCounts,
   pair: PairCounts,
-  is_copied: Bool,    // The next bit up flips exactly when the upper one does, and the same way.
   has_outlier: Bool,  // One of the two, or each, differs in just one frame.
 }
 
@@ -57,18 +53,15 @@ pub fn link_above(profile: Profile, bit: Int, order: ByteOrder) -> Link? {
   upper = profile.bits[upper_bit]
   if lower.flips() == 0 or upper.flips() == 0 { return none }
   has_outlier = profile.is_outlier(bit) or profile.is_outlier(upper_bit)
-  is_copied = profile.pair_above(upper_bit, order)?.same_way == upper.flips()
-    and profile.bits.get(bit_above(bit, 2, order))?.flips() == upper.flips()
-  Link { steps: profile.change_count(), lower, upper, pair, is_copied, has_outlier }
+  Link { steps: profile.change_count(), lower, upper, pair, has_outlier }
 }
 
-// Returns none if the two bits seem unrelated.
+// Returns none if the two bits seem unrelated. It's never `:sign`, which takes a third bit to see.
 pub fn Link.bond(self) -> Bond? {
   if @lower.flips() == @pair.together() and @upper_alone() == 0 { return :twin }
   if @is_exact_count() or @is_rough_count() { return :count }
   if @is_carry() { return :carry }
   if @is_faint_carry() { return :faint }
-  if @is_quick_sign() { return :sign }
   if @is_loose() { return :loose }
   if @upper_alone() == 0 and @flip_evidence() >= min_hint { :hint } else { none }
 }
@@ -130,16 +123,6 @@ fn Link.is_faint_carry(self) -> Bool {
     and evidence_of_bias(@pair.together(), @upper.flips()) >= min_evidence
 }
 
-// A quick wave crosses zero in strides that are too long to show a carry. But its sign bits copy
-// one another, and still depend on the bit below, in when they flip or in which way. Mirrored flags
-// don't, unless they keep time with a heartbeat.
-fn Link.is_quick_sign(self) -> Bool {
-  @is_copied
-    and min_quick_sign_share <= share(@upper.flips(), @steps) <= max_noisy_share
-    and @lower_stays() > 0
-    and @flip_evidence() + evidence_of_bias(@pair.same_way, @pair.together()) >= 2.0 * min_evidence
-}
-
 fn Link.is_loose(self) -> Bool {
   followed = share(@pair.together(), @lower.flips())
   if followed < busy_share { return false }
@@ -171,7 +154,7 @@ fn evidence_of_difference(hits: Int, tries: Int, other_hits: Int, other_tries: I
 }
 
 // How much better some other chance explains a set of tries than a fair coin does.
-fn evidence_of_bias(hits: Int, tries: Int) -> F64 {
+pub fn evidence_of_bias(hits: Int, tries: Int) -> F64 {
   log_likelihood(hits, tries) - F64(tries) * 0.5.ln()
 }
 
