@@ -8,13 +8,13 @@ import ./pace { is_pace_of, pace_of }
 import ./profile { Profile }
 
 // The field's bits follow one another in the given order, and there are at most `room` of them.
-// `below` is the field that ends just under it.
+// `below` is the kind of the field that ends just under it.
 pub fn field_from(
   profile: Profile,
   low_bit: Size,
   order: ByteOrder,
   room: Int,
-  below: Field?,
+  below: Kind?,
 ) -> Field {
   require low_bit < profile.bits.size, room >= 1
 
@@ -24,28 +24,11 @@ pub fn field_from(
   claim if result.byte_order is some(own) { own == order } else { low_bit % 8 + result.width <= 8 }
 
   if profile.is_constant(low_bit) { return constant_from(profile, low_bit, room) }
-  flag = Field { low_bit, width: 1, byte_order: none, kind: :flag }
-
-  // The value below left this bit out, and it mustn't start another number.
-  if below is some(value)
-      and value.kind is :measured(:signed)
-      and is_sign_flag(profile, low_bit, value.width, order) {
-    return flag
-  }
-
-  is_packed =
-    low_bit % 8 != 0 and below?.kind is some(:measured(_) | :stated(Stated { kind: :value(_), .. }))
-  joints = joints_from(profile, low_bit, order, min(room, max_width), is_packed)
-  kind = number_kind(joints) else return flag
-  top_bit = bit_above(low_bit, joints.size, order)
-  ends_in_flag = kind is :measured(_) and is_sign_flag(profile, top_bit, joints.size, order)
-  width = if ends_in_flag { joints.size } else { joints.size + 1 }
-  field = Field {
-    low_bit,
-    width,
-    byte_order: if low_bit % 8 + width > 8 { order } else { none },
-    kind: if ends_in_flag { :measured(:signed) } else { kind },
-  }
+  joints = joints_from(profile, low_bit, order, min(room, max_width), is_packed(low_bit, below))
+  kind = number_kind(joints) else return Field { low_bit, width: 1, byte_order: none, kind: :flag }
+  width = joints.size + 1
+  byte_order: ByteOrder? = if low_bit % 8 + width > 8 { order } else { none }
+  field = Field { low_bit, width, byte_order, kind }
 
   prove every place in 0..width { field.bit_at(place) == bit_above(low_bit, place, order) }
 
@@ -58,19 +41,13 @@ pub fn field_from(
   }
 
   // These are the links that `has_right_number` asks a counter for.
-  prove ends_in_flag or are_links_of(joints.map(joint => joint.link), field, profile)
+  prove are_links_of(joints.map(joint => joint.link), field, profile)
   field
 }
 
-// Whether a bit that's just above a value of this width only shows the value's sign, as "charging"
-// does of a current. The top bit of an unsigned value that wanders across 65536 looks the same, but
-// whole bytes and a flag are the likelier layout.
-fn is_sign_flag(profile: Profile, bit: Int, width: Int, order: ByteOrder) -> Bool {
-  require 0 <= bit < profile.bits.size
-
-  sign = bit_above(bit, -1, order)
-  is_above_whole_bytes = bit % 8 == 0 and width % 8 == 0 and width >= 16
-  is_above_whole_bytes and 0 <= sign < profile.bits.size and profile.are_inverses(bit, sign)
+// Whether a bit shares its byte with the value below it.
+fn is_packed(bit: Size, below: Kind?) -> Bool {
+  bit % 8 != 0 and below is some(:measured(_) | :stated(Stated { kind: :value(_), .. }))
 }
 
 fn constant_from(profile: Profile, low_bit: Size, room: Int) -> Field {

@@ -3,8 +3,9 @@ import unicode
 import ./bits { ByteOrder, FrameSize, rank }
 import ./byte_orders { byte_orders }
 import ./classify { field_from, is_sound_guess }
-import ./field { Field }
+import ./field { Field, Kind }
 import ./mirrors { Mirror }
+import ./misleading/sign_flags
 import ./pattern {
   Pattern, has_constants_and_steps, has_kept_rules, has_mirrors, has_toggles, patterns_of,
 }
@@ -141,7 +142,7 @@ fn divide(profile: Profile, start: Size, end: Size, order: ByteOrder) -> List<Fi
 
   lowest = rank(8 * if order is :little_endian { start } else { end - 1 }, order)
   limit = lowest + 8 * (end - start)
-  var fields = List<Field>(), gap_start = lowest, below: Field? = none
+  var fields = List<Field>(), gap_start = lowest, below: Kind? = none
   for at in lowest..limit {
     invariant lowest <= gap_start <= at
     invariant every field in fields {
@@ -159,7 +160,7 @@ fn divide(profile: Profile, start: Size, end: Size, order: ByteOrder) -> List<Fi
 
     stated = profile.stated.field_at(rank(at, order)) else continue
     fields.append(divide_gap(profile, gap_start, at, order, below))
-    below = stated
+    below = stated.kind
     gap_start = at + 1
   }
 
@@ -167,14 +168,14 @@ fn divide(profile: Profile, start: Size, end: Size, order: ByteOrder) -> List<Fi
   fields
 }
 
-// Divides the bits that have the ranks lowest..limit, none of which is stated. `below` is the
-// stated field just under them.
+// Divides the bits that have the ranks lowest..limit, none of which is stated. `below` is the kind
+// of the stated field just under them.
 fn divide_gap(
   profile: Profile,
   lowest: Int,
   limit: Int,
   order: ByteOrder,
-  below: Field?,
+  below: Kind?,
 ) -> List<Field> {
   proved require lowest <= limit
   proved require every bit: Int {
@@ -195,9 +196,15 @@ fn divide_gap(
       fields.count(field => field.covers(bit)) == Int(lowest <= rank(bit, order) < at)
     }
 
-    field = field_from(profile, rank(at, order), order, limit - at, fields.last() else below)
-    fields.push(field)
-    at += field.width
+    field = field_from(profile, rank(at, order), order, limit - at, fields.last()?.kind else below)
+    if sign_flags.value_and_flag(profile, field, order, limit - at) is some((value, flag)) {
+      fields.push(value)
+      fields.push(flag)
+      at += value.width + 1
+    } else {
+      fields.push(field)
+      at += field.width
+    }
   }
 
   fields

@@ -4,6 +4,7 @@
 // High in a value, the jumps to a code and back can flip a bit more often than its carries do. So
 // the link below that bit is spoiled, and no longer looks like a carry by itself.
 import /links { Joint, Link, min_evidence, share }
+import ./sign_flags { min_width_under_flag }
 
 // A code may flip a bit alone once for every so many flips of the value's lowest bit. That allows
 // for a code in about one frame of 100.
@@ -19,7 +20,8 @@ pub fn is_spoiled_carry(joints: [Joint], link: Link, ends_byte: Bool) -> Bool {
   if not joints.any(joint => joint.bond is :carry | :faint) { return false }
 
   // Above the sign bits of two or more bytes, it's more likely a flag that goes by the sign.
-  if ends_byte and joints.size >= 15 and joints.last()?.bond == :twin { return false }
+  width = joints.size + 1
+  if ends_byte and width >= min_width_under_flag and joints.last()?.bond == :twin { return false }
 
   // This goes by the value's own moves, and not by the steps. Otherwise neighbors that are seldom
   // updated, but at the same times, would pass.
