@@ -32,7 +32,8 @@ pub type Profile {
   pub readonly repeat_count: Size,
   pub readonly bits: List<BitCounts>,
 
-  // For each bit, how many of its sets came in repeats.
+  // For each bit, how many of its sets came in repeats. `is_outlier` takes these away, so that a
+  // bad frame counts once however often it came. Flips can't stand in, since a break hides them.
   internal readonly repeat_sets: List<Size>,
 
   // Item i pairs bit i with bit i + 1.
@@ -170,25 +171,27 @@ pub fn Profile.add(edit self, frame: [u8]) fails WrongSize {
 
   if frame.size != @frame_size { fail WrongSize { expected: @frame_size, found: frame.size } }
 
-  // With nothing to follow, the frame is compared with itself, so no bit flips.
-  count_bits(edit @bits, if @previous is some(before) { before[..] } else { frame }, frame)
-  is_repeat = @previous is some(last) and are_same(last, frame)
-  if @previous is some(before) {
-    if not is_repeat {
-      count_pairs(edit @pairs, edit @big_endian_pairs, before, frame)
+  match @previous {
+    // With nothing to follow, the frame is compared with itself, so no bit flips.
+    none => {
+      count_bits(edit @bits, frame, frame)
+      add_to_groups(edit @groups, frame)
     }
 
-    @step_count += 1
-  }
+    // A repeat can't part any mirrors.
+    some(before) if are_same(before, frame) => {
+      @step_count += 1
+      @repeat_count += 1
+      count_repeat(edit @bits, edit @repeat_sets, frame)
+    }
 
-  // A repeat can't part any mirrors.
-  if is_repeat {
-    @repeat_count += 1
-    count_sets(edit @repeat_sets, frame)
-  } else if edit @groups is some(groups) {
-    groups.add(frame)
-  } else {
-    @groups = Groups.new(frame)
+    // Any other frame is a change.
+    some(before) => {
+      @step_count += 1
+      count_bits(edit @bits, before, frame)
+      count_pairs(edit @pairs, edit @big_endian_pairs, before, frame)
+      add_to_groups(edit @groups, frame)
+    }
   }
 
   @stated.add(@previous, frame)
@@ -277,6 +280,10 @@ pub fn Profile.mirrors(self) -> List<Mirror> {
 // instructions.
 simd fn are_same(before: [u8], after: [u8]) -> Bool { before == after }
 
+fn add_to_groups(edit groups: Groups?, frame: [u8]) {
+  if edit groups is some(started) { started.add(frame) } else { groups = Groups.new(frame) }
+}
+
 fn count_bits(edit bits: [BitCounts], before: [u8], after: [u8]) {
   require before.size == after.size, bits.size == 8 * after.size
 
@@ -306,20 +313,22 @@ fn count_byte(edit bits: [BitCounts], before: u8, after: u8) {
   }
 }
 
-fn count_sets(edit sets: [Size], frame: [u8]) {
-  require sets.size == 8 * frame.size
+// No bit flips in a repeat, so it only has sets to count.
+fn count_repeat(edit bits: [BitCounts], edit repeat_sets: [Size], frame: [u8]) {
+  require bits.size == 8 * frame.size, repeat_sets.size == bits.size
 
-  claim every bit in 0..sets.size { sets[bit] == old sets[bit] + Int(is_set(frame, bit)) }
+  claim every bit in 0..bits.size {
+    is_counted(old bits[bit], bits[bit], is_set(frame, bit), is_set(frame, bit))
+      and repeat_sets[bit] == old repeat_sets[bit] + Int(is_set(frame, bit))
+  }
 
-  for byte, value in frame { count_byte_sets(edit sets[8 * byte..8 * byte + 8], value) }
-}
-
-fn count_byte_sets(edit sets: [Size], value: u8) {
-  require sets.size == 8
-
-  claim every bit in 0..8 { sets[bit] == old sets[bit] + Int(((value >> bit) & 1) == 1) }
-
-  for bit in 0..8 { sets[bit] += (value >> bit) & 1 }
+  for byte, value in frame {
+    for place in 0..8 {
+      gain = (value >> place) & 1
+      bits[8 * byte + place].sets += gain
+      repeat_sets[8 * byte + place] += gain
+    }
+  }
 }
 
 fn count_pairs(
