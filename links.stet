@@ -16,10 +16,10 @@ pub const max_noisy_share = 0.8
 // Noise follows up to this share of the flips below it. It comes near that in a vibrating value.
 const max_followed_share = 0.95
 
-// The tallies of a bit and the next more significant one. Both have flipped. The steps leave out
-// the repeats, so that no guess depends on how fast the instrument was polled.
+// The tallies of a bit and the next more significant one. Both have flipped. Only the fresh steps
+// count, so that no guess depends on how fast the instrument was polled.
 pub data Link {
-  steps: Size,
+  fresh_steps: Size,
   lower: BitCounts,
   upper: BitCounts,
   pair: PairCounts,
@@ -53,7 +53,7 @@ pub fn link_above(profile: Profile, bit: Int, order: ByteOrder) -> Link? {
   upper = profile.bits[upper_bit]
   if lower.flips() == 0 or upper.flips() == 0 { return none }
   has_outlier = profile.is_outlier(bit) or profile.is_outlier(upper_bit)
-  Link { steps: profile.change_count(), lower, upper, pair, has_outlier }
+  Link { fresh_steps: profile.fresh_step_count(), lower, upper, pair, has_outlier }
 }
 
 // Returns none if the two bits seem unrelated. It's never `:sign`, which takes a third bit to see.
@@ -69,7 +69,7 @@ pub fn Link.bond(self) -> Bond? {
 // How strongly the upper bit's flips depend on what the lower bit does.
 pub fn Link.evidence(self) -> F64 { @flip_evidence() + @direction_evidence() }
 
-pub fn Link.is_busy(self) -> Bool { share(@lower.flips(), @steps) >= busy_share }
+pub fn Link.is_busy(self) -> Bool { share(@lower.flips(), @fresh_steps) >= busy_share }
 
 // At the top of a number, a carry sends the two bits opposite ways, as from 01 to 10. Only a
 // change of sign, from 11 to 00, sends them the same way. A number that wraps around does both.
@@ -84,13 +84,13 @@ pub fn Link.step_digit(self) -> Bool? {
 
 pub fn Link.upper_alone(self) -> Int { @upper.flips() - @pair.together() }
 
-pub fn Link.lower_stays(self) -> Int { @steps - @lower.flips() }
+pub fn Link.lower_stays(self) -> Int { @fresh_steps - @lower.flips() }
 
 // A perfect fit needs no more evidence, which lets a short stream show a counter. A bit that flips
 // every time would fit by accident above one that has flipped once.
 fn Link.is_exact_count(self) -> Bool {
   @step_digit() is not none
-    and @upper.flips() < @steps
+    and @upper.flips() < @fresh_steps
     and (@upper_alone() == 0 or @upper_alone() == @lower_stays())
 }
 
@@ -104,12 +104,13 @@ fn Link.is_carry(self) -> Bool {
 
   // A number that moves by about the upper bit's worth flips it nearly every time. Then it may be
   // the steps in which the upper bit stays that need a carry.
-  if 2 * @upper.flips() > @steps {
-    unexplained = min(unexplained, share(@lower_stays() - @upper_alone(), @steps - @upper.flips()))
+  if 2 * @upper.flips() > @fresh_steps {
+    unexplained =
+      min(unexplained, share(@lower_stays() - @upper_alone(), @fresh_steps - @upper.flips()))
   }
 
   // A lower bit that nearly always flips would leave little unexplained just by chance.
-  by_chance = min(share(@lower_stays(), @steps), 0.5)
+  by_chance = min(share(@lower_stays(), @fresh_steps), 0.5)
   unexplained <= by_chance * 2.0 / 3.0 and @flip_evidence() >= min_evidence
 }
 
@@ -130,7 +131,9 @@ fn Link.is_loose(self) -> Bool {
   // A bit that hardly ever stays isn't noise. It's more likely the bottom of a counter. So is one
   // that only stays in a pause, when the lower bit stays too.
   if followed > max_followed_share { return false }
-  if @is_busy() { return share(@upper.flips(), @steps) <= max_noisy_share }
+  if @is_busy() {
+    return share(@upper.flips(), @fresh_steps) <= max_noisy_share
+  }
 
   // The low bits of a value that's only sometimes updated aren't busy, but they do flip together.
   share(@pair.together(), @upper.flips()) >= busy_share and @flip_evidence() >= min_evidence
@@ -175,7 +178,7 @@ pub spec fn Link.is_between(
   upper: Int,
   order: ByteOrder,
 ) -> Bool {
-  @steps == profile.change_count()
+  @fresh_steps == profile.fresh_step_count()
     and @lower.flips() > 0
     and profile.bits.get(lower) == @lower
     and profile.bits.get(upper) == @upper

@@ -14,7 +14,7 @@ pub fn pace_of(links: [Link]) -> Pace {
   claim is_pace_of(result, links)
 
   moves = links[0].lower.flips()
-  always_moves = moves == links[0].steps
+  always_moves = moves == links[0].fresh_steps
   var step: i128 = 1, lower_digit = true
   for place, link in links {
     invariant lower_digit == digit_at(links, place) and step == low_step(links, place + 1)
@@ -42,8 +42,8 @@ pub fn pace_of(links: [Link]) -> Pace {
 // that the number then did so in every step.
 pub spec fn is_pace_of(pace: Pace, links: [Link]) -> Bool {
   match pace {
-    :every_frame(step) => is_step_of(step, links) and links[0].lower.flips() == links[0].steps
-    :some_frames(step) => is_step_of(step, links) and links[0].lower.flips() != links[0].steps
+    :every_frame(step) => is_step_of(step, links) and links[0].lower.flips() == links[0].fresh_steps
+    :some_frames(step) => is_step_of(step, links) and links[0].lower.flips() != links[0].fresh_steps
     :uneven => any place in 0..links.size { not fits_addition(links, place) }
   }
 }
@@ -82,6 +82,6 @@ pub spec fn fits_addition(links: [Link], place: Int) -> Bool {
     and if digit == digit_at(links, place) {
       link.upper_alone() == 0
     } else {
-      link.upper_alone() == stays and (stays <= 0 or moves == links[0].steps)
+      link.upper_alone() == stays and (stays <= 0 or moves == links[0].fresh_steps)
     }
 }

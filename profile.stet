@@ -28,7 +28,7 @@ pub type Profile {
   pub readonly step_count: Size,
 
   // A repeat is a frame that equals the one before it, with no break between them. It still counts
-  // as a frame and a step.
+  // as a frame and a step. The guesses go by the other frames and steps, which are called fresh.
   pub readonly repeat_count: Size,
   pub readonly bits: List<BitCounts>,
 
@@ -185,7 +185,7 @@ pub fn Profile.add(edit self, frame: [u8]) fails WrongSize {
       count_repeat(edit @bits, edit @repeat_sets, frame)
     }
 
-    // Any other frame is a change.
+    // A change, which makes a fresh step.
     some(before) => {
       @step_count += 1
       count_bits(edit @bits, before, frame)
@@ -228,17 +228,17 @@ pub fn Profile.is_constant(self, bit: Int) -> Bool {
   @bits[bit].sets == 0 or @bits[bit].sets == @frame_count
 }
 
-// The steps that aren't repeats. Every flip came in one of them, so with this for its count of
-// steps, a tally of flips is that of the stream without its repeats.
-internal fn Profile.change_count(self) -> Size { @step_count - @repeat_count }
+// Every flip came in a fresh step. So with this for its count of steps, a tally of flips is that of
+// the stream without its repeats.
+internal fn Profile.fresh_step_count(self) -> Size { @step_count - @repeat_count }
 
-// Whether a bit is an outlier: with the repeats left out, it differs in just one frame.
+// Whether a bit is an outlier: it differs in just one fresh frame.
 internal fn Profile.is_outlier(self, bit: Int) -> Bool {
   require 0 <= bit < @bits.size
 
-  frames = @frame_count - @repeat_count
-  sets = @bits[bit].sets - @repeat_sets[bit]
-  frames > 1 and (sets == 1 or sets == frames - 1)
+  fresh_frames = @frame_count - @repeat_count
+  fresh_sets = @bits[bit].sets - @repeat_sets[bit]
+  fresh_frames > 1 and (fresh_sets == 1 or fresh_sets == fresh_frames - 1)
 }
 
 // Whether a bit has flipped in every step, and there has been one.

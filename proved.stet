@@ -81,11 +81,11 @@ pub fn profile_of(size: FrameSize, stated: [StatedField], events: [Event]) -> Pr
   }
 
   var profile = Profile.with_fields(size, stated)
-  spec fresh = profile.stated.fields
+  spec initial = profile.stated.fields
   for at, event in events {
-    invariant profile.stated.fields.size == fresh.size
+    invariant profile.stated.fields.size == initial.size
     invariant every index, field in profile.stated.fields {
-      are_alike(field, fresh[index]) and has_exact_misses(field, size, events[..at])
+      are_alike(field, initial[index]) and has_exact_misses(field, size, events[..at])
     }
 
     invariant profile.frame_size == size
@@ -158,7 +158,7 @@ pub fn profile_of(size: FrameSize, stated: [StatedField], events: [Event]) -> Pr
 
 // A repeat changes no flips, and no other tally that a guess goes by.
 pub fn repeat_last(edit profile: Profile) {
-  claim profile.change_count() == (old profile).change_count()
+  claim profile.fresh_step_count() == (old profile).fresh_step_count()
   claim every bit in 0..profile.bits.size {
     profile.bits[bit].rises == old profile.bits[bit].rises
       and profile.bits[bit].falls == old profile.bits[bit].falls
@@ -181,7 +181,7 @@ pub fn repeat_last(edit profile: Profile) {
 
 pub fn layout_of(size: FrameSize, stated: [StatedField], events: [Event]) -> Layout {
   spec frames = frames_in(size, events)
-  spec changes = without_repeats(steps_in(size, events))
+  spec fresh_steps = fresh_among(steps_in(size, events))
 
   claim fails == (not is_acceptable(stated, size) or frames.is_empty())
 
@@ -263,7 +263,7 @@ pub fn layout_of(size: FrameSize, stated: [StatedField], events: [Event]) -> Lay
   // A counter that always moved by one amount, repeats aside, is given a step and isn't said to
   // hold.
   claim if succeeds {
-    every field in result.fields { is_steadiness_seen(field, changes) }
+    every field in result.fields { is_steadiness_seen(field, fresh_steps) }
   }
 
   // A bit is marked as a copy or an inverse only if it was one in every frame, and isn't constant.
@@ -359,7 +359,7 @@ pub fn layout_of(size: FrameSize, stated: [StatedField], events: [Event]) -> Lay
     counter_held_between_repeats(profile, field, steps_in(size, events))
   }
 
-  prove every field in layout.fields { is_steadiness_seen(field, changes) } by {
+  prove every field in layout.fields { is_steadiness_seen(field, fresh_steps) } by {
     counter_held_between_repeats(profile, field, steps_in(size, events))
   }
 
@@ -424,7 +424,7 @@ pub fn report_of_hang(
   prove every bit in 0..8 * size {
     if always_flipped(steps_in(size, events), bit) {
       repeats_in(size, events) == 0
-        and without_repeats(steps_in(size, events)) == steps_in(size, events)
+        and fresh_among(steps_in(size, events)) == steps_in(size, events)
     }
   }
 
@@ -518,7 +518,7 @@ spec fn frames_in(size: Int, events: [Event]) -> [List<u8>] {
   if last is :frame(frame) and frame.size == size { earlier + [frame] } else { earlier }
 }
 
-// The same, without the repeats.
+// The fresh ones, which aren't repeats.
 spec fn fresh_frames_in(size: Int, events: [Event]) -> [List<u8>] {
   last = events.last() else return []
   earlier = events[..events.size - 1]
@@ -573,7 +573,7 @@ spec fn repeats_in(size: Int, events: [Event]) -> Int {
   steps_in(size, events).count(step => step.is_repeat())
 }
 
-spec fn without_repeats(steps: [Step]) -> [Step] { steps.filter(step => not step.is_repeat()) }
+spec fn fresh_among(steps: [Step]) -> [Step] { steps.filter(step => not step.is_repeat()) }
 
 // It's 1 if the bit rose, -1 if it fell, and otherwise 0.
 spec fn Step.move(self, bit: Int) -> Int { bit_of(@after, bit) - bit_of(@before, bit) }

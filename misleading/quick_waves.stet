@@ -13,7 +13,7 @@ const min_sign_share = 0.1
 // Whether the link above a bit leads to the lowest sign bit of a quick wave.
 pub fn is_under_sign(profile: Profile, link: Link, bit: Int, order: ByteOrder) -> Bool {
   is_copied(profile, bit_above(bit, 1, order), order)
-    and min_sign_share <= share(link.upper.flips(), link.steps) <= max_noisy_share
+    and min_sign_share <= share(link.upper.flips(), link.fresh_steps) <= max_noisy_share
     and link.lower_stays() > 0
     and link.flip_evidence() + evidence_of_bias(link.pair.same_way, link.pair.together())
       >= 2.0 * min_evidence

@@ -7,7 +7,7 @@
 part of proved
 
 proof fn counter_held(profile: Profile, field: Field, steps: [Step]) {
-  require has_right_number(field, profile), profile.change_count() == steps.size
+  require has_right_number(field, profile), profile.fresh_step_count() == steps.size
   require every bit in 0..8 * profile.frame_size { are_flips_exact(profile.bits[bit], steps, bit) }
   require every order: ByteOrder {
     every bit in 0..8 * profile.frame_size {
@@ -194,7 +194,7 @@ spec fn are_tallies_of(links: [Link], field: Field, steps: [Step]) -> Bool {
   links.size == field.width - 1 and every place, link in links {
     lower = field.bit_at(place)
     upper = field.bit_at(place + 1)
-    link.steps == steps.size
+    link.fresh_steps == steps.size
       and link.lower.flips() > 0
       and are_flips_exact(link.lower, steps, lower)
       and are_flips_exact(link.upper, steps, upper)

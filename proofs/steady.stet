@@ -103,7 +103,7 @@ proof fn totals_follow(
   lower_digit: Bool,
   digit: Bool,
 ) {
-  require link.steps == steps.size,
+  require link.fresh_steps == steps.size,
     are_flips_exact(link.lower, steps, lower),
     are_flips_exact(link.upper, steps, upper)
   require link.pair.with_rise == flips_along(steps, lower, 1, upper),
@@ -122,7 +122,8 @@ proof fn totals_follow(
 spec fn is_added(link: Link, lower_digit: Bool, digit: Bool) -> Bool {
   link.pair.with_rise == (if digit { link.lower.rises } else { 0 })
     and link.pair.with_fall == (if digit { 0 } else { link.lower.falls })
-    and link.upper_alone() == if digit == lower_digit { 0 } else { link.steps - link.lower.flips() }
+    and link.upper_alone()
+      == if digit == lower_digit { 0 } else { link.fresh_steps - link.lower.flips() }
 }
 
 // How much the field's lowest `count` bits gained in a step. If it's negative, they borrowed.
