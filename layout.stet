@@ -7,7 +7,7 @@ import ./field { Field, Kind }
 import ./mirrors { Mirror }
 import ./misleading/sign_flags
 import ./pattern {
-  Pattern, has_constants_and_steps, has_kept_rules, has_mirrors, has_toggles, patterns_of,
+  Pattern, has_constants, has_kept_rules, has_mirrors, has_steps, has_toggles, patterns_of,
 }
 import ./profile { Profile }
 
@@ -84,11 +84,9 @@ pub fn Layout.propose(profile: Profile) -> Layout fails NoFrames {
   }
 
   // These follow from the claims on `patterns_of`, but the laws are quicker to prove from here.
-  claim if succeeds {
-    has_constants_and_steps(result.patterns, profile, result.fields)
-  }
-
+  claim if succeeds { has_constants(result.patterns, profile) }
   claim if succeeds { has_mirrors(result.patterns, profile) }
+  claim if succeeds { has_steps(result.patterns, profile, result.fields) }
   claim if succeeds { has_toggles(result.patterns, profile, result.fields) }
   claim if succeeds { has_kept_rules(result.patterns, result.fields) }
 

@@ -61,8 +61,9 @@ pub fn patterns_of(profile: Profile, fields: [Field]) -> List<Pattern> {
   }
 
   // None is left out.
-  claim has_constants_and_steps(result, profile, fields)
+  claim has_constants(result, profile)
   claim has_mirrors(result, profile)
+  claim has_steps(result, profile, fields)
   claim has_toggles(result, profile, fields)
   claim has_kept_rules(result, fields)
 
@@ -78,45 +79,18 @@ pub fn patterns_of(profile: Profile, fields: [Field]) -> List<Pattern> {
     patterns.push(:mirror(mirror))
   }
 
-  for field in fields {
-    if steady_counter(profile, field) is some(counter) { patterns.push(:counter(counter)) }
+  counters = fields.filter_map(field => steady_counter(profile, field))
+  rules = fields.filter(field => has_rule_to_watch(field))
+  stepping = counters.map(counter => counter.field)
+    + rules.filter(field => field.kind is :stated(Stated { kind: :counter(_), .. }))
+  prove every bit: Int {
+    stepping.any(field => field.covers(bit)) == is_in_watched_counter(fields, bit)
   }
 
-  for toggle in toggles_of(profile, fields) { patterns.push(:toggle(toggle)) }
-  for field in fields {
-    if field.kind is :stated(stated) and stated.kind is not :value(_) and stated.misses == 0 {
-      patterns.push(:stated(field))
-    }
-  }
-
+  for counter in counters { patterns.push(:counter(counter)) }
+  for toggle in toggles_of(profile, stepping) { patterns.push(:toggle(toggle)) }
+  for field in rules { patterns.push(:stated(field)) }
   patterns
-}
-
-// The bits that toggle, lowest first, apart from those that a counter's step covers.
-fn toggles_of(profile: Profile, fields: [Field]) -> List<TogglingBit> {
-  claim every toggle in result { needs_toggle(profile, fields, toggle.bit) }
-  claim every bit in 0..profile.bits.size {
-    if needs_toggle(profile, fields, bit) { result.has(TogglingBit { bit }) }
-  }
-
-  var covered = Set<Int>()
-  for at, field in fields {
-    invariant every bit: Int { covered.has(bit) == is_in_steady_counter(fields[..at], bit) }
-
-    if has_step_pattern(field) { covered.extend(field.bits()) }
-  }
-
-  var toggles = List<TogglingBit>()
-  for bit in 0..profile.bits.size {
-    if profile.toggles(bit) and not covered.has(bit) { toggles.push(TogglingBit { bit }) }
-  }
-
-  toggles
-}
-
-fn has_step_pattern(field: Field) -> Bool {
-  field.kind is :counter(:every_frame(_) | :some_frames(_))
-    or field.kind is :stated(Stated { kind: :counter(_), misses: 0 })
 }
 
 fn steady_counter(profile: Profile, field: Field) -> SteadyCounter? {
@@ -129,6 +103,36 @@ fn steady_counter(profile: Profile, field: Field) -> SteadyCounter? {
     :counter(:some_frames(step)) => SteadyCounter { field, step, may_hold: true }
     :counter(:uneven) | :constant(_) | :flag | :measured(_) | :noise | :stated(_) => none
   }
+}
+
+fn has_rule_to_watch(field: Field) -> Bool {
+  field.kind is :stated(stated) and stated.kind is not :value(_) and stated.misses == 0
+}
+
+// The bits that toggle, lowest first, apart from those of the fields whose steps are watched.
+fn toggles_of(profile: Profile, stepping: [Field]) -> List<TogglingBit> {
+  claim every bit: Size {
+    result.has(TogglingBit { bit })
+      == (bit < profile.bits.size
+        and profile.toggles(bit)
+        and not stepping.any(field => field.covers(bit)))
+  }
+
+  var covered = Set<Int>()
+  for at, field in stepping {
+    invariant every bit: Int {
+      covered.has(bit) == stepping[..at].any(done => done.covers(bit))
+    }
+
+    covered.extend(field.bits())
+  }
+
+  var toggles = List<TogglingBit>()
+  for bit in 0..profile.bits.size {
+    if profile.toggles(bit) and not covered.has(bit) { toggles.push(TogglingBit { bit }) }
+  }
+
+  toggles
 }
 
 // `previous` is none if the frame comes first or follows a break, and a counter or a toggling bit
@@ -167,20 +171,18 @@ pub spec fn SteadyCounter.is_from(self, profile: Profile) -> Bool {
     and @may_hold == (@field.kind is :counter(:some_frames(_)) or profile.repeat_count > 0)
 }
 
-// Whether no guessed constant bit or step is left out.
-pub spec fn has_constants_and_steps(
-  patterns: [Pattern],
-  profile: Profile,
-  fields: [Field],
-) -> Bool {
-  has_constants = every bit, counts in profile.bits {
+// Whether no guessed constant bit is left out.
+pub spec fn has_constants(patterns: [Pattern], profile: Profile) -> Bool {
+  every bit, counts in profile.bits {
     if profile.is_constant(bit) and not profile.stated.has(bit) {
       patterns.has(:constant(ConstantBit { bit, is_set: counts.sets > 0 }))
     }
   }
+}
 
-  has_constants
-    and every field in fields { has_counter_for(patterns, field, profile.repeat_count > 0) }
+// Whether no guessed step is left out.
+pub spec fn has_steps(patterns: [Pattern], profile: Profile, fields: [Field]) -> Bool {
+  every field in fields { has_counter_for(patterns, field, profile.repeat_count > 0) }
 }
 
 // Whether the patterns include this field's step, if it has one.
@@ -225,11 +227,11 @@ pub spec fn has_toggles(patterns: [Pattern], profile: Profile, fields: [Field]) 
 }
 
 pub spec fn needs_toggle(profile: Profile, fields: [Field], bit: Int) -> Bool {
-  0 <= bit < profile.bits.size and profile.toggles(bit) and not is_in_steady_counter(fields, bit)
+  0 <= bit < profile.bits.size and profile.toggles(bit) and not is_in_watched_counter(fields, bit)
 }
 
 // Whether a bit lies in a guessed counter that has a step, or a stated one with no misses.
-pub spec fn is_in_steady_counter(fields: [Field], bit: Int) -> Bool {
+pub spec fn is_in_watched_counter(fields: [Field], bit: Int) -> Bool {
   any field in fields {
     field.covers(bit)
       and (field.kind is :counter(:every_frame(_) | :some_frames(_))

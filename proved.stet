@@ -10,7 +10,7 @@ import ./links { Link }
 import ./mirrors { Mirror }
 import ./monitor { Monitor }
 import ./pace { digit_at, fits_addition, is_pace_of, is_step_of, low_step }
-import ./pattern { ConstantBit, Pattern, TogglingBit, has_counter_for, is_in_steady_counter }
+import ./pattern { ConstantBit, Pattern, TogglingBit, has_counter_for, is_in_watched_counter }
 import ./profile { BitCounts, PairCounts, Profile }
 import ./rules { is_miss }
 import ./stated { StatedField, are_alike, are_as_stated, is_acceptable, is_as_stated }
@@ -324,7 +324,7 @@ pub fn layout_of(size: FrameSize, stated: [StatedField], events: [Event]) -> Lay
     every bit in 0..8 * size {
       result.patterns.has(:toggle(TogglingBit { bit }))
         == (always_flipped(steps_in(size, events), bit)
-          and not is_in_steady_counter(result.fields, bit))
+          and not is_in_watched_counter(result.fields, bit))
     }
   }
 
