@@ -50,19 +50,7 @@ pub fn profile_of(size: FrameSize, stated: [StatedField], events: [Event]) -> Pr
     }
   }
 
-  claim if succeeds {
-    every order: ByteOrder {
-      every bit in 0..8 * size {
-        is_pair_exact(
-          result.pair_above(bit, order),
-          steps_in(size, events),
-          size,
-          bit,
-          neighbor_above(bit, order),
-        )
-      }
-    }
-  }
+  claim if succeeds { are_pairs_exact(result, steps_in(size, events)) }
 
   claim if succeeds {
     every frame in frames_in(size, events) { result.mirrors_hold_in(frame) }
@@ -113,17 +101,7 @@ pub fn profile_of(size: FrameSize, stated: [StatedField], events: [Event]) -> Pr
       profile.bits[bit].flips() == steps_in(size, events[..at]).count(step => step.flipped(bit))
     }
 
-    invariant every order: ByteOrder {
-      every bit in 0..8 * size {
-        is_pair_exact(
-          profile.pair_above(bit, order),
-          steps_in(size, events[..at]),
-          size,
-          bit,
-          neighbor_above(bit, order),
-        )
-      }
-    }
+    invariant are_pairs_exact(profile, steps_in(size, events[..at]))
 
     invariant every frame in frames_in(size, events[..at]) { profile.mirrors_hold_in(frame) }
     invariant every mirror: Mirror {
@@ -597,6 +575,21 @@ spec fn are_flips_exact(counts: BitCounts, steps: [Step], bit: Int) -> Bool {
 // of the byte before.
 spec fn neighbor_above(bit: Int, order: ByteOrder) -> Int {
   if order is :big_endian and bit.floor_mod(8) == 7 { bit - 15 } else { bit + 1 }
+}
+
+// Whether every bit's counts with its neighbor are those of these steps, in either byte order.
+spec fn are_pairs_exact(profile: Profile, steps: [Step]) -> Bool {
+  every order: ByteOrder {
+    every bit in 0..8 * profile.frame_size {
+      is_pair_exact(
+        profile.pair_above(bit, order),
+        steps,
+        profile.frame_size,
+        bit,
+        neighbor_above(bit, order),
+      )
+    }
+  }
 }
 
 // There are counts exactly if the upper bit is in the frame.

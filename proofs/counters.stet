@@ -9,17 +9,7 @@ part of proved
 proof fn counter_held(profile: Profile, field: Field, steps: [Step]) {
   require has_right_number(field, profile), profile.fresh_step_count() == steps.size
   require every bit in 0..8 * profile.frame_size { are_flips_exact(profile.bits[bit], steps, bit) }
-  require every order: ByteOrder {
-    every bit in 0..8 * profile.frame_size {
-      is_pair_exact(
-        profile.pair_above(bit, order),
-        steps,
-        profile.frame_size,
-        bit,
-        neighbor_above(bit, order),
-      )
-    }
-  }
+  require are_pairs_exact(profile, steps)
 
   claim every step in steps {
     if field.kind is :counter(pace) { keeps_pace(field, pace, step) }
