@@ -42,7 +42,9 @@ spec fn misses_in(field: Field, size: Int, events: [Event]) -> Int {
 }
 
 spec fn has_exact_misses(field: Field, size: Int, events: [Event]) -> Bool {
-  field.kind is :stated(stated) and stated.misses == misses_in(field, size, events)
+  field.kind is :stated(stated)
+    and stated.misses == misses_in(field, size, events)
+    and field.misses() == stated.misses
 }
 
 spec fn is_stated(stated: [StatedField], bit: Int) -> Bool {

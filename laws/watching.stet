@@ -17,17 +17,8 @@ pub fn monitor_of(size: FrameSize, stated: [StatedField], events: [Event]) -> Mo
     }
   }
 
-  layout = layout_of(size, stated, events)
-  prove every field in layout.fields {
-    if layout.patterns.has(:stated(field)) {
-      every frame in frames_in(size, events) { not is_miss(field, none, frame) }
-        and every step in steps_in(size, events) { not is_miss(field, step.before, step.after) }
-    }
-  } by {
-    rule_held(field, size, events)
-  }
-
-  Monitor.new(layout)
+  proof patterns_held(size, stated, events)
+  Monitor.new(layout_of(size, stated, events))
 }
 
 // What a new monitor reports when an instrument hangs, and sends the same frame again.
@@ -45,37 +36,8 @@ pub fn report_of_hang(
     if succeeds and always_flipped(steps_in(size, events), bit) { not result.is_empty() }
   }
 
-  layout = layout_of(size, stated, events)
-
-  // If a bit always flipped, no frame was a repeat.
-  prove every bit in 0..8 * size {
-    if always_flipped(steps_in(size, events), bit) {
-      repeats_in(size, events) == 0
-        and fresh_among(steps_in(size, events)) == steps_in(size, events)
-    }
-  }
-
-  // A stated counter's step isn't 0, and is less than a whole turn, so a repeat breaks its rule.
-  prove every field in layout.fields {
-    if field.kind is :stated(Stated { kind: :counter(_), misses: 0 }) {
-      layout.patterns.has(:stated(field)) and is_miss(field, frame, frame)
-    }
-  }
-
-  prove every field in layout.fields {
-    every bit in 0..8 * size {
-      if field.covers(bit) and always_flipped(steps_in(size, events), bit) {
-        field.kind is not :counter(:some_frames(_))
-          and if field.kind is :counter(:every_frame(amount)) {
-            not moves_by(field, amount, Step { before: frame, after: frame })
-          }
-      }
-    }
-  } by {
-    hang_breaks_step(field, steps_in(size, events), bit, frame)
-  }
-
-  var monitor = Monitor.new(layout)
+  proof hang_breaks_a_pattern(size, stated, events, frame)
+  var monitor = Monitor.new(layout_of(size, stated, events))
   _ = monitor.check(frame)
   check_frame(edit monitor, frame)
 }

@@ -4,17 +4,28 @@
 
 part of proved
 
+proof fn counters_held(size: FrameSize, stated: [StatedField], events: [Event]) {
+  spec steps = steps_in(size, events)
+
+  claim if layout_of(size, stated, events) returns layout {
+    every field in layout.fields { is_pace_true(field, steps) }
+  }
+
+  if profile_of(size, stated, events) returns profile
+      and layout_of(size, stated, events) returns layout {
+    prove every field in layout.fields { is_pace_true(field, steps) } by {
+      counter_held_between_repeats(profile, field, steps)
+    }
+  }
+}
+
 proof fn counter_held_between_repeats(profile: Profile, field: Field, steps: [Step]) {
   require has_right_number(field, profile), profile.step_count == steps.size
   require profile.repeat_count == steps.count(step => step.is_repeat())
   require every bit in 0..8 * profile.frame_size { are_flips_exact(profile.bits[bit], steps, bit) }
   require are_pairs_exact(profile, steps)
 
-  claim every step in steps {
-    if field.kind is :counter(pace) { step.is_repeat() or keeps_pace(field, pace, step) }
-  }
-
-  claim is_steadiness_seen(field, fresh_among(steps))
+  claim is_pace_true(field, steps)
 
   fresh_steps = fresh_among(steps)
   repeats_add_nothing(steps)
@@ -36,5 +47,11 @@ proof fn repeats_add_nothing(steps: [Step]) {
         and fresh_steps.count(step => step.flipped(lower) and step.move(upper) == step.move(lower))
           == steps.count(step => step.flipped(lower) and step.move(upper) == step.move(lower))
     }
+  }
+}
+
+spec fn is_pace_true(field: Field, steps: [Step]) -> Bool {
+  is_steadiness_seen(field, fresh_among(steps)) and every step in steps {
+    if field.kind is :counter(pace) { step.is_repeat() or keeps_pace(field, pace, step) }
   }
 }

@@ -117,3 +117,10 @@ pub fn profile_of(size: FrameSize, stated: [StatedField], events: [Event]) -> Pr
 
   profile
 }
+
+// A profile knows which bits are stated.
+proof fn stated_bits_are_known(size: FrameSize, stated: [StatedField], events: [Event]) {
+  claim if profile_of(size, stated, events) returns profile {
+    every bit: Int { profile.stated.has(bit) == is_stated(stated, bit) }
+  }
+}
