@@ -3,10 +3,10 @@
 //
 // Such a frame flips unrelated bits together, just as a carry would. But a counter only has a step
 // if it held in that frame too.
-import /field { Field, max_width }
-import /links { Joint }
-import /pace { pace_of }
-import /profile { Profile }
+import ../field { Field, max_width }
+import ../links { Joint }
+import ../pace { pace_of }
+import ../profile { Profile }
 
 // Whether a number breaks the rule, and so has to give up its top bit.
 pub fn rests_on_one_frame(joints: [Joint]) -> Bool {

@@ -1,11 +1,11 @@
 // Bits that differ in just one frame, as when that frame is blank or garbled.
 import random
-import /bits { ByteOrder }
-import /layout { Layout }
-import /tests/helpers/fields { value }
-import /tests/helpers/layouts { kinds, layout_of, profile_runs, reports, stated_layout }
-import /tests/helpers/signals { current, fixed, le, pack, signal, wave }
-import /tests/helpers/streams {
+import ../bits { ByteOrder }
+import ../layout { Layout }
+import ../tests/helpers/fields { value }
+import ../tests/helpers/layouts { kinds, layout_of, profile_runs, reports, stated_layout }
+import ../tests/helpers/signals { current, fixed, le, pack, signal, wave }
+import ../tests/helpers/streams {
   Run, history, runs_of, wide_runs, with_random_repeats, without_repeats,
 }
 

@@ -3,7 +3,7 @@
 //
 // High in a value, the jumps to a code and back can flip a bit more often than its carries do. So
 // the link below that bit is spoiled, and no longer looks like a carry by itself.
-import /links { Joint, Link, min_evidence, share }
+import ../links { Joint, Link, min_evidence, share }
 import ./sign_flags { min_width_under_flag }
 
 // A code may flip a bit alone once for every so many flips of the value's lowest bit. That allows

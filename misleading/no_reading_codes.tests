@@ -1,10 +1,10 @@
 // Values that now and then give way to a code such as 0xffff.
 import random
-import /bits { ByteOrder }
-import /tests/helpers/fields { little, within_byte }
-import /tests/helpers/layouts { layout_of }
-import /tests/helpers/signals { draws, le, level, pack, signal, wave }
-import /tests/helpers/streams { Run }
+import ../bits { ByteOrder }
+import ../tests/helpers/fields { little, within_byte }
+import ../tests/helpers/layouts { layout_of }
+import ../tests/helpers/signals { draws, le, level, pack, signal, wave }
+import ../tests/helpers/streams { Run }
 
 test "an occasional 0xffff doesn't cut a value short" {
   values = level()

@@ -3,9 +3,9 @@
 //
 // Such a wave crosses zero in strides that are too long to show a carry. Mirrored flags copy each
 // other too, but they don't depend on the bit below, unless they keep time with a heartbeat.
-import /bits { ByteOrder, bit_above }
-import /links { Link, evidence_of_bias, max_noisy_share, min_evidence, share }
-import /profile { Profile }
+import ../bits { ByteOrder, bit_above }
+import ../links { Link, evidence_of_bias, max_noisy_share, min_evidence, share }
+import ../profile { Profile }
 
 // The sign of a wave with 20 frames to a cycle has this share of flips. A slower one shows a carry.
 const min_sign_share = 0.1

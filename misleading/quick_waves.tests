@@ -1,10 +1,10 @@
 // Signed waves with few frames to a cycle, and the flags that could pass for their sign bits.
 import random
-import /bits { ByteOrder }
-import /tests/helpers/fields { value, within_byte }
-import /tests/helpers/layouts { kinds, layout_of, stated_layout }
-import /tests/helpers/signals { dice, le, level, pack, signal, switch, vibration, wave }
-import /tests/helpers/streams { Run }
+import ../bits { ByteOrder }
+import ../tests/helpers/fields { value, within_byte }
+import ../tests/helpers/layouts { kinds, layout_of, stated_layout }
+import ../tests/helpers/signals { dice, le, level, pack, signal, switch, vibration, wave }
+import ../tests/helpers/streams { Run }
 
 fn quick_wave() -> Run {
   List.filled_by(3000, n => {

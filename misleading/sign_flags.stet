@@ -4,10 +4,10 @@
 //
 // The top bit of an unsigned value that wanders across 65536 looks the same, but whole bytes and a
 // flag are the likelier layout.
-import /bits { ByteOrder, bit_above, rank }
-import /classify { is_sound_guess }
-import /field { Field }
-import /profile { Profile }
+import ../bits { ByteOrder, bit_above, rank }
+import ../classify { is_sound_guess }
+import ../field { Field }
+import ../profile { Profile }
 
 // Two bytes. Over just one, such a bit is more likely the top of a value that crosses 256.
 pub const min_width_under_flag = 16

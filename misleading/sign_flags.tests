@@ -1,11 +1,11 @@
 // Flags that show a value's sign, and the top bits that could pass for one.
 import random
-import /bits { ByteOrder }
-import /layout { Layout }
-import /tests/helpers/fields { little, value, within_byte }
-import /tests/helpers/layouts { kinds, layout_of, profile_runs, stated_layout }
-import /tests/helpers/signals { current, dice, le, pack, signal, tremor, triangle, wave }
-import /tests/helpers/streams { Run }
+import ../bits { ByteOrder }
+import ../layout { Layout }
+import ../tests/helpers/fields { little, value, within_byte }
+import ../tests/helpers/layouts { kinds, layout_of, profile_runs, stated_layout }
+import ../tests/helpers/signals { current, dice, le, pack, signal, tremor, triangle, wave }
+import ../tests/helpers/streams { Run }
 
 test "a flag that shows a value's sign isn't joined to it" {
   layout = layout_of(current().map(c => le(c) + [u8(Int(c >= 0))]))

@@ -3,10 +3,10 @@
 //
 // An xor of a value carries into the high byte just as the low byte does, but whatever else it
 // covers spoils the carries within it.
-import /bits { ByteOrder }
-import /joints { crosses_byte }
-import /links { Link, link_above }
-import /profile { Profile }
+import ../bits { ByteOrder }
+import ../joints { crosses_byte }
+import ../links { Link, link_above }
+import ../profile { Profile }
 
 // How much the link above a byte's top bit counts toward a byte order, if that byte seems to be an
 // xor. It's less than the true low byte's link, but enough for the rest of the frame to overrule

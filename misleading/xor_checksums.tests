@@ -1,10 +1,10 @@
 // An xor of a value, beside that value's high byte.
 import random
-import /bits { ByteOrder }
-import /field { Field }
-import /tests/helpers/fields { big }
-import /tests/helpers/layouts { kinds, layout_of }
-import /tests/helpers/signals { Signal, fixed, le, level, pack, signal, switch, wave }
+import ../bits { ByteOrder }
+import ../field { Field }
+import ../tests/helpers/fields { big }
+import ../tests/helpers/layouts { kinds, layout_of }
+import ../tests/helpers/signals { Signal, fixed, le, level, pack, signal, switch, wave }
 
 test "an xor checksum isn't taken for a value's low byte" {
   values = level()

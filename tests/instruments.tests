@@ -1,8 +1,8 @@
 // Proposes layouts for many random instruments, and compares each with the true one.
 import random
-import /bits { ByteOrder }
-import /field { Field, Kind }
-import /layout { Layout }
+import ../bits { ByteOrder }
+import ../field { Field, Kind }
+import ../layout { Layout }
 import ./helpers/layouts { fields_beside_clock, layout_of, profile_runs }
 import ./helpers/signals { Signal, dice, pack, signal, switch, tremor, wave, with_repeats }
 import ./helpers/streams { with_random_repeats, without_repeats }

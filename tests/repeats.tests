@@ -1,6 +1,6 @@
 // Frames that equal the one before, as when an instrument is polled faster than it updates.
-import /layout { Layout }
-import /profile { Profile }
+import ../layout { Layout }
+import ../profile { Profile }
 import ./helpers/fields { checksum, counter }
 import ./helpers/layouts { kinds, layout_of, printed, profile_runs, reports, stated_layout }
 import ./helpers/signals { draws }

@@ -1,12 +1,12 @@
 // Compares random stated fields and streams with a plain model, which is written from the rules in
 // README.md and calls none of the package's code.
 import random
-import /bits { ByteOrder }
-import /field { Field, Method, Sign, Stated }
-import /layout { Layout }
-import /monitor { Monitor }
-import /pattern { Pattern }
-import /stated { BadField, StatedField }
+import ../bits { ByteOrder }
+import ../field { Field, Method, Sign, Stated }
+import ../layout { Layout }
+import ../monitor { Monitor }
+import ../pattern { Pattern }
+import ../stated { BadField, StatedField }
 import ./helpers/fields { checksum, counter, value }
 import ./helpers/layouts { expect_quiet_replay, profile_runs, stated_profile }
 import ./helpers/streams {

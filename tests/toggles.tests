@@ -1,7 +1,7 @@
 // Bits that flip in every step, as a heartbeat does.
-import /bits { ByteOrder }
-import /layout { Layout }
-import /monitor { Monitor }
+import ../bits { ByteOrder }
+import ../layout { Layout }
+import ../monitor { Monitor }
 import ./helpers/fields { within_byte }
 import ./helpers/layouts { layout_of, printed, profile_runs, reports }
 import ./helpers/signals { fixed, pack, signal }

@@ -1,5 +1,5 @@
 // What a monitor makes of stated counters and checksums.
-import /monitor { Monitor }
+import ../monitor { Monitor }
 import ./helpers/fields { checksum, counter }
 import ./helpers/layouts { printed, reports, stated_layout }
 import ./helpers/streams { bytes }

@@ -1,7 +1,7 @@
 // Wrong guesses that README.md warns of, and what stating a field does for them. Those at the edge
 // of a rule for misleading captures are tested with that rule, in misleading/.
-import /layout { Layout }
-import /stated { StatedField }
+import ../layout { Layout }
+import ../stated { StatedField }
 import ./helpers/fields { value }
 import ./helpers/layouts { kinds, layout_of, profile_runs, reports, stated_layout }
 import ./helpers/signals { le }

@@ -1,7 +1,7 @@
 // Short ways to write fields.
-import /bits { ByteOrder }
-import /field { Checksum, Field, Kind, Method, StatedCounter }
-import /stated { StatedField }
+import ../../bits { ByteOrder }
+import ../../field { Checksum, Field, Kind, Method, StatedCounter }
+import ../../stated { StatedField }
 
 // Fields as a caller states them.
 

@@ -1,10 +1,10 @@
 // Short ways to profile frames, and to see what the package makes of them.
-import /field { Field }
-import /layout { Layout }
-import /monitor { Monitor }
-import /pattern { Pattern }
-import /profile { Profile }
-import /stated { StatedField }
+import ../../field { Field }
+import ../../layout { Layout }
+import ../../monitor { Monitor }
+import ../../pattern { Pattern }
+import ../../profile { Profile }
+import ../../stated { StatedField }
 import ./signals { Signal, pack }
 import ./streams { Run }
 

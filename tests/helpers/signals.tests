@@ -1,7 +1,7 @@
 // Made-up instruments, whose true layouts are known.
 import math { tau }
 import random
-import /bits { ByteOrder }
+import ../../bits { ByteOrder }
 
 const frame_count = 2000
 
