@@ -32,7 +32,6 @@ Stated fields:
 
 Listing and printing:
 - Fields are listed in the order of their lowest-numbered bits.
-- Constant bits aren't listed as mirrors of one another.
 - Patterns are listed and reported once each: the constants, the mirrors, the guessed counters, the toggling bits, lowest first, and then the stated rules, in the order of the layout's fields.
 - A printed layout has the table, the mirrors, and then a line for each toggling pattern. It leaves out the mirrors within one field, such as its sign bits, which are still in `mirrors` and are still checked.
 
